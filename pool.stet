@@ -1,0 +1,93 @@
+// Owns all the groups. It finds a slot for each blob, and takes and releases pages to suit.
+
+import ./group { Group }
+import ./layout { GroupLength, Layout, layout_for, page_size, size_step }
+import ./ranking { GroupId, Positions, Ranking }
+
+pub data Place { group: GroupId, slot: u16 }
+
+// The groups that share a layout.
+type SizeClass { layout: Layout, ranking: Ranking }
+
+pub type Pool {
+  classes: List<SizeClass>,
+  class_by_steps: List<u8>,  // The class for each size, counted in steps of size_step.
+  groups: List<Group?>,
+  vacant_ids: List<GroupId> = [],
+  positions: Positions = [],
+  pub readonly pages: Size = 0,
+}
+
+pub fn Pool.new(max_group_pages: GroupLength) -> Pool {
+  var classes = List<SizeClass>(), class_by_steps = List<u8>()
+  for size in 0..=page_size by size_step {
+    layout = layout_for(size, max_group_pages)
+    if classes.last()?.layout != layout {
+      classes.push(SizeClass { layout, ranking: Ranking.new(layout.slots) })
+    }
+
+    class_by_steps.push(u8(classes.size - 1))
+  }
+
+  Pool { classes, class_by_steps, groups: [] }
+}
+
+// Copies a blob into the fullest group that has room for it, or else into a new one.
+pub fn Pool.store(edit self, blob: [u8], owner: u32) -> Place {
+  require blob.size <= page_size
+
+  class = @class_for(blob.size)
+  group = @classes[class].ranking.fullest_with_room() else { @add_group(class) }
+  place = @occupy(class, group, owner)
+  @group(group).write(place.slot, blob)
+  place
+}
+
+// Fills the buffer from the start of a slot.
+pub fn Pool.read(self, place: Place, edit buffer: [u8]) {
+  @group(place.group).read(place.slot, edit buffer)
+}
+
+// Frees a slot, and releases its group's pages if no other slot there is taken.
+pub fn Pool.free(edit self, place: Place) {
+  edit group = @group(place.group)
+  group.vacate(place.slot)
+  used = group.used
+  class = @class_for(group.slot_size)
+  @classes[class].ranking.demote(place.group, used, edit @positions)
+  if used == 0 { @release_group(place.group) }
+}
+
+fn Pool.class_for(self, size: Size) -> u8 { @class_by_steps[size.ceil_div(size_step)] }
+
+fn Pool.group(self, id: GroupId) -> edit Group {
+  @groups[Int(id)] else panic("a released group's id isn't kept")
+}
+
+// Takes a slot in a group, which has to be the fullest in its class that has room.
+fn Pool.occupy(edit self, class: u8, id: GroupId, owner: u32) -> Place {
+  edit group = @group(id)
+  slot = group.occupy(owner)
+  used = group.used
+  @classes[class].ranking.promote(used)
+  Place { group: id, slot }
+}
+
+fn Pool.add_group(edit self, class: u8) -> GroupId {
+  id = @vacant_ids.pop() else {
+    @groups.push(none)
+    GroupId(u32(@groups.size - 1))
+  }
+
+  layout = @classes[class].layout
+  @groups[Int(id)] = Group.new(layout)
+  @pages += layout.pages
+  @classes[class].ranking.add_empty(id, edit @positions)
+  id
+}
+
+fn Pool.release_group(edit self, id: GroupId) {
+  @pages -= @group(id).page_count()
+  @groups[Int(id)] = none
+  @vacant_ids.push(id)
+}
