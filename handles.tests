@@ -1,0 +1,19 @@
+const somewhere = Place { group: GroupId(0), slot: 0 }
+
+test "a steady turnover of blobs needs no more entries" {
+  var handles = HandleTable.new()
+  for _ in 0..1000 { _ = handles.remove(try handles.insert(1, _ => somewhere)) }
+  expect handles.entries.size == 1
+}
+
+// No generated test would get this far, so it starts just short of the limit.
+test "an entry is retired before its generation can wrap around" {
+  var handles = HandleTable {
+    entries: [Entry { generation: last_generation - 2, group: GroupId(0), slot: 0, size: 0 }],
+    vacant: [0],
+  }
+
+  last = try handles.insert(1, _ => somewhere)
+  expect last.index == 0 and handles.remove(last) is not none
+  expect handles.insert(1, _ => somewhere)?.index == 1 and handles.get(last) is none
+}

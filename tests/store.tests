@@ -1,0 +1,49 @@
+import densestore { BufferTooSmall, Handle, Store, page_size }
+import random
+
+test "blobs of every size come back byte for byte" {
+  var store = Store.new(each(1, 4, 8)), rng = random.new(1)
+  blobs = List.filled_by(page_size + 1, size => rng.bytes(size))
+  handles = blobs.map(blob => store.put(blob))
+  for i, handle in handles { expect store.get(handle) == blobs[i] }
+  for handle in handles { expect store.remove(handle) }
+  expect store.pages() == 0 and store.blob_count == 0 and store.stored_bytes == 0
+}
+
+test "fifteen blobs of just over half a page fit in eight pages" {
+  var store = Store.new()
+  for _ in 0..15 { _ = store.put([u8(1); 2100]) }
+  expect store.pages() == 8
+}
+
+test "a blob that's larger than a page is refused, and changes nothing" {
+  var store = Store.new()
+  expect store.put([u8(1); 4097]) fails :too_large(4097)
+  expect store.pages() == 0 and store.blob_count == 0 and store.stored_bytes == 0
+}
+
+test "a removed blob isn't mistaken for the one that takes its slot" {
+  var store = Store.new(), buffer = [u8(0); 8]
+  gone = store.put("gull")
+  expect store.remove(gone)
+  kept = store.put("tern")
+  expect store.get(gone) is none and store.size_of(gone) is none and not store.remove(gone)
+  expect store.read_into(gone, edit buffer) is none and buffer == [0; 8]
+  expect store.get(kept) == "tern".bytes
+}
+
+test "read_into writes the blob and nothing else" {
+  var store = Store.new(), buffer = copy "......".bytes
+  handle = store.put("tern")
+  expect store.read_into(handle, edit buffer[..3]) fails BufferTooSmall { needed: 4 }
+  expect buffer == "......".bytes
+  expect store.read_into(handle, edit buffer) == 4 and buffer == "tern..".bytes
+  expect store.read_into(handle, edit buffer[2..]) == 4 and buffer == "tetern".bytes
+}
+
+test "handles can be the keys of a Map" {
+  var store = Store.new(), names = Map<Handle, Text>()
+  handle = store.put("")
+  names[handle] = "empty"
+  expect names.get(handle) == "empty" and names.get(store.put("")) is none
+}
