@@ -97,3 +97,12 @@ pub fn Store.remove(edit self, handle: Handle) -> Bool {
   @stored_bytes -= entry.size
   true
 }
+
+// Empties sparse groups into fuller ones, until each size has as few groups as its blobs fit in,
+// and returns how many pages that released. It takes no new pages, and every handle stays valid.
+pub fn Store.compact(edit self) -> ignorable Size {
+  @pool.compact((owner, place) => @handles.relocate(owner, place))
+}
+
+// Returns how many pages `compact` would release now, without moving anything.
+pub fn Store.reclaimable_pages(self) -> Size { @pool.reclaimable_pages() }

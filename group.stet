@@ -51,36 +51,53 @@ pub fn Group.owner(self, slot: u16) -> u32? {
 pub fn Group.write(edit self, slot: u16, blob: [u8]) {
   require blob.size <= @slot_size
 
-  span = @span(slot, blob.size)
-  @page(span.page)[span.offset..span.offset + span.head].copy_from(blob[..span.head])
-  if span.tail > 0 {
-    @page(span.page + 1)[..span.tail].copy_from(blob[span.head..])
-  }
+  @write_at(@start_of(slot), blob)
 }
 
 // Fills the buffer from the start of a slot.
 pub fn Group.read(self, slot: u16, edit buffer: [u8]) {
   require buffer.size <= @slot_size
 
-  span = @span(slot, buffer.size)
+  span = span_at(@start_of(slot), buffer.size)
   buffer[..span.head].copy_from(@page(span.page)[span.offset..span.offset + span.head])
   if span.tail > 0 {
     buffer[span.head..].copy_from(@page(span.page + 1)[..span.tail])
   }
 }
 
-// Where a blob lies: `head` bytes at an offset in one page, and `tail` at the start of the next. No
-// slot is larger than a page, so a blob never reaches a third.
-data Span { page: Size, offset: Size, head: Size, tail: Size }
+// Copies a whole slot from another group, page to page. Either slot may cross a boundary.
+pub fn Group.copy_slot(edit self, slot: u16, source: Group, source_slot: u16) {
+  require source.slot_size == @slot_size
 
-fn Group.span(self, slot: u16, size: Size) -> Span {
-  start = Int(slot) * @slot_size
-  offset = start % page_size
-  head = min(size, page_size - offset)
-  Span { page: start / page_size, offset, head, tail: size - head }
+  start = @start_of(slot)
+  span = span_at(source.start_of(source_slot), @slot_size)
+  @write_at(start, source.page(span.page)[span.offset..span.offset + span.head])
+  if span.tail > 0 {
+    @write_at(start + span.head, source.page(span.page + 1)[..span.tail])
+  }
+}
+
+fn Group.start_of(self, slot: u16) -> Size { Int(slot) * @slot_size }
+
+fn Group.write_at(edit self, start: Size, bytes: [u8]) {
+  span = span_at(start, bytes.size)
+  @page(span.page)[span.offset..span.offset + span.head].copy_from(bytes[..span.head])
+  if span.tail > 0 {
+    @page(span.page + 1)[..span.tail].copy_from(bytes[span.head..])
+  }
 }
 
 fn Group.page(self, index: Size) -> edit [u8; page_size] {
   edit page = @pages[index] else panic("every slot lies within its group's pages")
   page.value
+}
+
+// Where a blob lies: `head` bytes at an offset in one page, and `tail` at the start of the next. No
+// slot is larger than a page, so a blob never reaches a third.
+data Span { page: Size, offset: Size, head: Size, tail: Size }
+
+fn span_at(start: Size, size: Size) -> Span {
+  offset = start % page_size
+  head = min(size, page_size - offset)
+  Span { page: start / page_size, offset, head, tail: size - head }
 }

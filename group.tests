@@ -43,3 +43,18 @@ test "a slot has one owner at a time, and a vacated one is used again" (picks: L
     expect group.used == owners.count(owner => owner is not none)
   }
 }
+
+test "a slot is copied whole, wherever either one is split" {
+  layout = layout_for(each(2100, 3072, 3600))
+  var rng = random.new(1), buffer = List.filled(layout.slot_size, u8(0))
+  var source = Group.new(layout), target = Group.new(layout)
+  for from in 0..layout.slots {
+    blob = rng.bytes(layout.slot_size)
+    source.write(u16(from), blob)
+    for to in reverse 0..layout.slots { target.copy_slot(u16(to), source, u16(from)) }
+    for to in 0..layout.slots {
+      target.read(u16(to), edit buffer)
+      expect buffer == blob
+    }
+  }
+}

@@ -51,3 +51,10 @@ pub fn HandleTable.remove(edit self, handle: Handle) -> Entry? {
   if entry.generation + 1 < last_generation { @vacant.push(handle.index) }
   entry
 }
+
+// Records that the blob of the entry at this index has moved.
+pub fn HandleTable.relocate(edit self, index: u32, place: Place) {
+  edit entry = @entries[index]
+  entry.group = place.group
+  entry.slot = place.slot
+}

@@ -55,17 +55,51 @@ pub fn Pool.free(edit self, place: Place) {
   used = group.used
   class = @class_for(group.slot_size)
   @classes[class].ranking.demote(place.group, used, edit @positions)
-  if used == 0 { @release_group(place.group) }
+  if used == 0 { _ = @remove_group(place.group) }
 }
 
-fn Pool.class_for(self, size: Size) -> u8 { @class_by_steps[size.ceil_div(size_step)] }
+// Returns how many pages a compaction would release now.
+pub fn Pool.reclaimable_pages(self) -> Size {
+  @classes.sum(class => class.ranking.spare_groups() * class.layout.pages)
+}
+
+// Empties the sparsest groups into the fullest, and returns how many pages that released. It calls
+// `on_move` with the owner and the new place of each blob that it moves.
+pub fn Pool.compact(edit self, on_move: fn(u32, Place)) -> Size {
+  var released: Size = 0
+  for class in 0..@classes.size {
+    for _ in 0..@classes[class].ranking.spare_groups() {
+      source = @remove_group(@classes[class].ranking.remove_sparsest())
+      @move_blobs(class, source, on_move)
+      released += source.page_count()
+    }
+  }
+
+  released
+}
+
+// Copies the blobs of a spare group into the other groups of its class.
+fn Pool.move_blobs(edit self, class: Size, source: Group, on_move: fn(u32, Place)) {
+  for i in 0..@classes[class].layout.slots {
+    slot = u16(i)
+    owner = source.owner(slot) else continue
+    group = @classes[class].ranking.fullest_with_room()
+      else panic("the other groups have room for a spare one's blobs")
+
+    place = @occupy(class, group, owner)
+    @group(group).copy_slot(place.slot, source, slot)
+    on_move(owner, place)
+  }
+}
+
+fn Pool.class_for(self, size: Size) -> Size { @class_by_steps[size.ceil_div(size_step)] }
 
 fn Pool.group(self, id: GroupId) -> edit Group {
   @groups[Int(id)] else panic("a released group's id isn't kept")
 }
 
 // Takes a slot in a group, which has to be the fullest in its class that has room.
-fn Pool.occupy(edit self, class: u8, id: GroupId, owner: u32) -> Place {
+fn Pool.occupy(edit self, class: Size, id: GroupId, owner: u32) -> Place {
   edit group = @group(id)
   slot = group.occupy(owner)
   used = group.used
@@ -73,7 +107,7 @@ fn Pool.occupy(edit self, class: u8, id: GroupId, owner: u32) -> Place {
   Place { group: id, slot }
 }
 
-fn Pool.add_group(edit self, class: u8) -> GroupId {
+fn Pool.add_group(edit self, class: Size) -> GroupId {
   id = @vacant_ids.pop() else {
     @groups.push(none)
     GroupId(u32(@groups.size - 1))
@@ -86,8 +120,10 @@ fn Pool.add_group(edit self, class: u8) -> GroupId {
   id
 }
 
-fn Pool.release_group(edit self, id: GroupId) {
-  @pages -= @group(id).page_count()
-  @groups[Int(id)] = none
+// Takes out a group that's no longer ranked. Its pages are released when the result is dropped.
+fn Pool.remove_group(edit self, id: GroupId) -> Group {
+  group = @groups[Int(id)].take() else panic("a released group's id isn't kept")
+  @pages -= group.page_count()
   @vacant_ids.push(id)
+  group
 }

@@ -48,3 +48,19 @@ test "every size is stored in a group of its own layout" {
 
   expect pool.groups.size == 1  // Each group took the id of the one before.
 }
+
+test "compaction empties the sparsest group into the fullest ones that have room" {
+  var pool = Pool.new(8), moves = List<(u32, GroupId)>()
+  places = pool.fill(12)
+  for i in [0, 1, 4, 8, 9, 10] { pool.free(places[i]) }
+  expect pool.compact((owner, place) => moves.push((owner, place.group))) == 3
+  expect moves == [(u32(11), places[4].group)]
+  expect pool.pages == 6 and pool.pages_really_held() == 6
+}
+
+test "compaction moves nothing unless that releases a group" {
+  var pool = Pool.new(8), moves = 0
+  places = pool.fill(8)
+  for i in [0, 1, 4] { pool.free(places[i]) }
+  expect pool.compact((_, _) => { moves += 1 }) == 0 and moves == 0
+}

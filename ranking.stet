@@ -47,3 +47,20 @@ pub fn Ranking.demote(edit self, group: GroupId, used: u16, edit positions: Posi
   positions.swap(Int(group), Int(displaced))
   if used == 0 { @order.pop() }
 }
+
+// Returns how many groups wouldn't be needed if the blobs were packed as tightly as they can be.
+pub fn Ranking.spare_groups(self) -> Size {
+  // A group with n blobs is counted in n of the entries.
+  blobs = @fuller_than.sum(groups => Int(groups))
+  @order.size - blobs.ceil_div(@fuller_than.size)
+}
+
+// Takes the group with the fewest blobs out of the ranking. There has to be one.
+pub fn Ranking.remove_sparsest(edit self) -> GroupId {
+  for edit edge in @fuller_than {
+    if edge < @order.size { break }
+    edge -= 1
+  }
+
+  @order.pop() else panic("there's a group to remove")
+}

@@ -1,5 +1,5 @@
 // A number picks one of the groups that are ranked.
-type Step = gain | gain_five | lose(u8)
+type Step = gain | gain_five | lose(u8) | remove_sparsest
 
 test "groups stay sorted, and the fullest with room is offered" (steps: List<Step>, size: u8) {
   slots = Int(size % 4) + 1
@@ -10,6 +10,9 @@ test "groups stay sorted, and the fullest with room is offered" (steps: List<Ste
       group = ranking.order[Int(pick) % ranking.order.size]
       used[Int(group)] -= 1
       ranking.demote(group, used[Int(group)], edit positions)
+    } else if step is :remove_sparsest {
+      fewest = used.filter(n => n > 0).min() else continue
+      expect replace(edit used[Int(ranking.remove_sparsest())], 0) == fewest
     } else {
       for _ in 0..if step is :gain { 1 } else { 5 } {
         expect ranking.fullest_with_room().map(group => used[Int(group)])
@@ -29,5 +32,6 @@ test "groups stay sorted, and the fullest with room is offered" (steps: List<Ste
     expect ranking.order.map(group => used[Int(group)])
       == used.filter(n => n > 0).sorted().reversed()
     expect Set.of(ranking.order).size == ranking.order.size
+    expect ranking.spare_groups() == (ranking.order.size * slots - used.sum(n => Int(n))) / slots
   }
 }

@@ -47,3 +47,22 @@ test "handles can be the keys of a Map" {
   names[handle] = "empty"
   expect names.get(handle) == "empty" and names.get(store.put("")) is none
 }
+
+test "compaction releases the pages of sparse groups, and keeps every handle" {
+  var store = Store.new(), rng = random.new(1)
+  blobs = List.filled_by(60, _ => rng.bytes(2100))
+  handles = blobs.map(blob => store.put(blob))
+  for i, handle in handles {
+    if i % 4 != 0 { expect store.remove(handle) }
+  }
+
+  expect store.pages() == 32 and store.reclaimable_pages() == 24
+  expect store.compact() == 24 and store.pages() == 8
+  for i in 0..60 by 4 { expect store.get(handles[i]) == blobs[i] }
+  expect store.compact() == 0 and store.pages() == 8
+}
+
+test "an empty store has nothing to compact" {
+  var store = Store.new()
+  expect store.reclaimable_pages() == 0 and store.compact() == 0 and store.pages() == 0
+}
