@@ -1,4 +1,4 @@
-import densestore { BufferTooSmall, Handle, Store, page_size }
+import densestore { BufferTooSmall, Handle, PutError, Store, layout_for, page_size }
 import random
 
 test "blobs of every size come back byte for byte" {
@@ -13,7 +13,7 @@ test "blobs of every size come back byte for byte" {
 test "fifteen blobs of just over half a page fit in eight pages" {
   var store = Store.new()
   for _ in 0..15 { _ = store.put([u8(1); 2100]) }
-  expect store.pages() == 8
+  expect store.pages() == 8 and layout_for(2100).pages == 8 and layout_for(2100, 4).pages == 4
 }
 
 test "a blob that's larger than a page is refused, and changes nothing" {
@@ -65,4 +65,9 @@ test "compaction releases the pages of sparse groups, and keeps every handle" {
 test "an empty store has nothing to compact" {
   var store = Store.new()
   expect store.reclaimable_pages() == 0 and store.compact() == 0 and store.pages() == 0
+}
+
+test "failures say what went wrong" {
+  expect "{PutError.too_large(5000)}" == "a blob of 5000 bytes is larger than a page of 4096"
+  expect "{BufferTooSmall { needed: 4 }}" == "the blob needs a buffer of 4 bytes"
 }

@@ -1,0 +1,120 @@
+// Runs a store beside a plain Map of blobs, and checks its pages against what the blobs need.
+import densestore { Handle, Store }
+import random
+
+// A group's length in pages and its number of slots.
+type Shape = (Int, Int)
+
+// This follows the spec's words, and shares nothing with the store.
+fn shape_for(size: Int, max_pages: Int) -> Shape {
+  slot_size = max(16, (size + 15) / 16 * 16)
+  lengths = List.filled_by(max_pages, i => i + 1)
+  best = lengths.min_by(pages => (F64(pages * 4096 % slot_size) / F64(pages), pages))
+    else panic("some length is permitted")
+
+  (best, best * 4096 / slot_size)
+}
+
+data Tally { blobs: Int = 0, groups: Int = 0 }
+
+unique type Pair {
+  store: Store,
+  max_pages: Int,
+  blobs: Map<Handle, List<u8>> = Map(),
+  handles: List<Handle> = [],  // All that have been returned, whether or not they're still in use.
+  tallies: Map<Shape, Tally> = Map(),
+}
+
+fn Pair.new(max_pages: Int) -> Pair { Pair { store: Store.new(max_pages), max_pages } }
+
+fn Pair.put(edit self, blob: [u8]) {
+  handle = @store.put(blob)
+  expect not @handles.has(handle)
+  @handles.push(handle)
+  @blobs[handle] = blob.list()
+
+  // A group is added only when the others are full.
+  (pages, slots) = shape_for(blob.size, @max_pages)
+  edit tally = @tallies.get_or_insert((pages, slots), Tally {})
+  if tally.blobs == tally.groups * slots { tally.groups += 1 }
+  tally.blobs += 1
+  @check_pages()
+}
+
+fn Pair.remove(edit self, pick: Int) {
+  if @handles.is_empty() { return }
+  handle = @handles[pick % @handles.size]
+  pages_before = @store.pages()
+  expect @store.get(handle) == @blobs.get(handle)
+  expect @store.remove(handle) == @blobs.has(handle)
+  if @blobs.swap_remove(handle) is some(blob) {
+    // The model doesn't know which group the blob was in, so it accepts one group's release, as
+    // long as the rest hold all the blobs and none has to be empty.
+    (pages, slots) = shape_for(blob.size, @max_pages)
+    edit tally = @tallies.get_or_insert((pages, slots), Tally {})
+    tally.blobs -= 1
+    if @store.pages() < pages_before { tally.groups -= 1 }
+    expect tally.groups <= tally.blobs <= tally.groups * slots
+  }
+
+  @check_pages()
+}
+
+fn Pair.compact(edit self) {
+  pages_before = @store.pages()
+  promised = @store.reclaimable_pages()
+  released = @store.compact()
+  expect released == pages_before - @store.pages() and released == promised
+  for (_, slots), edit tally in @tallies { tally.groups = (tally.blobs + slots - 1) / slots }
+  @check_pages()
+  @check_blobs()
+}
+
+fn Pair.check_pages(self) {
+  expect @store.pages() == @tallies.map(((pages, _), tally) => pages * tally.groups).sum()
+}
+
+fn Pair.check_blobs(self) {
+  for handle in @handles {
+    expect @store.get(handle) == @blobs.get(handle)
+    expect @store.size_of(handle) == @blobs.get(handle)?.size
+  }
+
+  expect @store.blob_count == @blobs.size
+  expect @store.stored_bytes == @blobs.map((_, blob) => blob.size).sum()
+}
+
+// With so few sizes, steps often meet in the same groups.
+const sizes = [0, 700, 2100, 3000, 3072, 4096]
+
+type Step = put(u8, u8) | remove(u8) | thin_out(u8) | compact
+type Steps = List<Step> where it.size <= 30
+
+test "a store agrees with a Map, whatever is done to it" (steps: Steps, length: u8) {
+  var pair = Pair.new(8 - Int(length % 8)), rng = random.new(1)
+  for step in steps {
+    match step {
+      :put(size, count) => for _ in 0..=count % 20 { pair.put(rng.bytes(sizes[size % 6])) }
+      :remove(pick) => pair.remove(pick)
+      :thin_out(gap) => for i in 0..pair.handles.size by Int(gap % 4) + 2 { pair.remove(i) }
+      :compact => pair.compact()
+    }
+  }
+
+  pair.check_blobs()
+  pair.compact()
+}
+
+// Generated steps are too few to fill many groups of small slots.
+test "a store agrees with a Map through long waves of growth and shrinking" {
+  var pair = Pair.new(each(1, 3, 8)), rng = random.new(1)
+  for largest in [60, 4096, 500, 4096] {
+    for _ in 0..1000 { pair.put(rng.bytes(rng.between(0, largest))) }
+    for _ in 0..pair.handles.size { pair.remove(rng.below(pair.handles.size)) }
+    expect pair.store.reclaimable_pages() > 0
+    pair.compact()
+  }
+
+  for i in 0..pair.handles.size { pair.remove(i) }
+  expect pair.store.pages() == 0
+}
