@@ -101,6 +101,9 @@ pub fn Store.remove(edit self, handle: Handle) -> Bool {
 // Empties sparse groups into fuller ones, until each size has as few groups as its blobs fit in,
 // and returns how many pages that released. It takes no new pages, and every handle stays valid.
 pub fn Store.compact(edit self) -> ignorable Size {
+  claim @pages() <= (old self).pages()
+  claim result == (old self).pages() - @pages()
+
   @pool.compact((owner, place) => @handles.relocate(owner, place))
 }
 

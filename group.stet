@@ -51,12 +51,17 @@ pub fn Group.owner(self, slot: u16) -> u32? {
 pub fn Group.write(edit self, slot: u16, blob: [u8]) {
   require blob.size <= @slot_size
 
+  claim every i in 0..blob.size { @byte_at(@slot_start(slot) + i) == blob[i] }
+  claim @changed_only(old self, @slot_start(slot), blob.size)
+
   @write_at(@start_of(slot), blob)
 }
 
 // Fills the buffer from the start of a slot.
 pub fn Group.read(self, slot: u16, edit buffer: [u8]) {
   require buffer.size <= @slot_size
+
+  claim every i in 0..buffer.size { @byte_at(@slot_start(slot) + i) == buffer[i] }
 
   span = span_at(@start_of(slot), buffer.size)
   buffer[..span.head].copy_from(@page(span.page)[span.offset..span.offset + span.head])
@@ -69,6 +74,12 @@ pub fn Group.read(self, slot: u16, edit buffer: [u8]) {
 pub fn Group.copy_slot(edit self, slot: u16, source: Group, source_slot: u16) {
   require source.slot_size == @slot_size
 
+  claim every i in 0..@slot_size {
+    @byte_at(@slot_start(slot) + i) == source.byte_at(source.slot_start(source_slot) + i)
+  }
+
+  claim @changed_only(old self, @slot_start(slot), @slot_size)
+
   start = @start_of(slot)
   span = span_at(source.start_of(source_slot), @slot_size)
   @write_at(start, source.page(span.page)[span.offset..span.offset + span.head])
@@ -80,6 +91,9 @@ pub fn Group.copy_slot(edit self, slot: u16, source: Group, source_slot: u16) {
 fn Group.start_of(self, slot: u16) -> Size { Int(slot) * @slot_size }
 
 fn Group.write_at(edit self, start: Size, bytes: [u8]) {
+  claim every i in 0..bytes.size { @byte_at(start + i) == bytes[i] }
+  claim @changed_only(old self, start, bytes.size)
+
   span = span_at(start, bytes.size)
   @page(span.page)[span.offset..span.offset + span.head].copy_from(bytes[..span.head])
   if span.tail > 0 {
@@ -100,4 +114,20 @@ fn span_at(start: Size, size: Size) -> Span {
   offset = start % page_size
   head = min(size, page_size - offset)
   Span { page: start / page_size, offset, head, tail: size - head }
+}
+
+// The claims above see a group as one run of bytes, by these definitions.
+
+spec fn Group.slot_start(self, slot: Int) -> Int { slot * @slot_size }
+
+spec fn Group.byte_at(self, at: Int) -> u8? {
+  if not 0 <= at < longest_group * page_size { return none }
+  page = try @pages[at / page_size]
+  page.value[at % page_size]
+}
+
+spec fn Group.changed_only(self, before: Group, start: Int, size: Int) -> Bool {
+  every at: Int {
+    start <= at < start + size or @byte_at(at) == before.byte_at(at)
+  }
 }

@@ -66,6 +66,8 @@ pub fn Pool.reclaimable_pages(self) -> Size {
 // Empties the sparsest groups into the fullest, and returns how many pages that released. It calls
 // `on_move` with the owner and the new place of each blob that it moves.
 pub fn Pool.compact(edit self, on_move: fn(u32, Place)) -> Size {
+  claim result == old @pages - @pages
+
   var released: Size = 0
   for class in 0..@classes.size {
     for _ in 0..@classes[class].ranking.spare_groups() {
