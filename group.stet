@@ -19,6 +19,8 @@ pub type Group {
 }
 
 pub fn Group.new(layout: Layout) -> Group {
+  claim result.page_count() == layout.pages
+
   var pages: [Page?; longest_group] = [none; longest_group]
   for i in 0..layout.pages { pages[i] = Box.of([u8(0); page_size]) }
   slots = List.filled_by(layout.slots, i => Slot.free(u16(i + 1)))
@@ -53,6 +55,7 @@ pub fn Group.write(edit self, slot: u16, blob: [u8]) {
 
   claim every i in 0..blob.size { @byte_at(@slot_start(slot) + i) == blob[i] }
   claim @changed_only(old self, @slot_start(slot), blob.size)
+  claim @page_count() == (old self).page_count()
 
   @write_at(@start_of(slot), blob)
 }
@@ -79,6 +82,7 @@ pub fn Group.copy_slot(edit self, slot: u16, source: Group, source_slot: u16) {
   }
 
   claim @changed_only(old self, @slot_start(slot), @slot_size)
+  claim @page_count() == (old self).page_count()
 
   start = @start_of(slot)
   span = span_at(source.start_of(source_slot), @slot_size)
@@ -93,6 +97,7 @@ fn Group.start_of(self, slot: u16) -> Size { Int(slot) * @slot_size }
 fn Group.write_at(edit self, start: Size, bytes: [u8]) {
   claim every i in 0..bytes.size { @byte_at(start + i) == bytes[i] }
   claim @changed_only(old self, start, bytes.size)
+  claim @page_count() == (old self).page_count()
 
   span = span_at(start, bytes.size)
   @page(span.page)[span.offset..span.offset + span.head].copy_from(bytes[..span.head])

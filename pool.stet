@@ -17,6 +17,11 @@ pub type Pool {
   positions: Positions = [],
   pub readonly pages: Size = 0,
 }
+  claim @pages == @groups.sum(group => group?.page_count() else 0)
+  claim every id in @vacant_ids { Int(id) < @groups.size and @groups[Int(id)] is none }
+  claim every i in 0..@vacant_ids.size {
+    every j in 0..i { @vacant_ids[i] != @vacant_ids[j] }
+  }
 
 pub fn Pool.new(max_group_pages: GroupLength) -> Pool {
   var classes = List<SizeClass>(), class_by_steps = List<u8>()
