@@ -60,6 +60,9 @@ pub fn Store.pages(self) -> Size { @pool.pages }
 
 // Stores a copy of a blob, and returns a handle that this store has never returned before.
 pub fn Store.put(edit self, blob: [u8]) -> Handle fails PutError {
+  claim if succeeds { @get(result) is some(stored) and stored == blob }
+  claim fails == (blob.size > page_size or (old self).handles.is_used_up())
+
   if blob.size > page_size { fail :too_large(blob.size) }
   handle =
     @handles.insert(u16(blob.size), owner => @pool.store(blob, owner)) else fail :out_of_handles
@@ -80,6 +83,10 @@ pub fn Store.get(self, handle: Handle) -> List<u8>? {
 // Copies a blob to the start of a buffer, without allocating, and returns its size. It returns none
 // if the blob has been removed. A buffer of page_size bytes is always large enough.
 pub fn Store.read_into(self, handle: Handle, edit buffer: [u8]) -> Size? fails BufferTooSmall {
+  claim if succeeds and result is some(size) {
+    @get(handle) is some(blob) and buffer[..size] == blob
+  }
+
   entry = try @handles.get(handle)
   if buffer.size < entry.size { fail BufferTooSmall { needed: entry.size } }
   @pool.read(entry.place(), edit buffer[..entry.size])
@@ -91,6 +98,9 @@ pub fn Store.size_of(self, handle: Handle) -> Size? { (try @handles.get(handle))
 
 // Removes a blob, or returns false if it had already been removed.
 pub fn Store.remove(edit self, handle: Handle) -> Bool {
+  claim result == ((old self).size_of(handle) is not none)
+  claim @size_of(handle) is none
+
   entry = @handles.remove(handle) else return false
   @pool.free(entry.place())
   @blob_count -= 1

@@ -58,3 +58,7 @@ pub fn HandleTable.relocate(edit self, index: u32, place: Place) {
   entry.group = place.group
   entry.slot = place.slot
 }
+
+pub spec fn HandleTable.is_used_up(self) -> Bool {
+  @vacant.size == 0 and @entries.size >= 0xffff_ffff
+}
