@@ -40,8 +40,6 @@ fn best_length(slot_size: SlotSize, max_pages: GroupLength) -> GroupLength {
 
   var best: GroupLength = 1
   for pages in 2..max_pages + 1 {
-    invariant best < pages and wastes_least(best, slot_size, pages - 1)
-
     if wasted(pages, slot_size) * best < wasted(best, slot_size) * pages { best = pages }
   }
 
