@@ -37,7 +37,7 @@ fn main() {
 Use a handle only with the store that it came from, since another may read it as one of its own. demo/main.stet is a longer example: `stet build demo/main.stet -o tmp/demo && tmp/demo`.
 
 ## Speed and memory
-Only `compact` takes longer as the store grows, apart from the occasional doubling of a table. These are one machine's times for a million blobs of about 1,500 bytes, where most of the time goes on cache misses. To repeat them, run `stet build bench/main.stet -o tmp/bench && tmp/bench 1048576`.
+Putting, reading and removing take constant time, apart from the occasional growth of a table. `compact` takes time for each blob that it moves. These are one machine's times for a million blobs of about 1,500 bytes, where most of the time goes on cache misses. To repeat them, run `stet build bench/main.stet -o tmp/bench && tmp/bench 1048576`.
 
 | | Store | A separate allocation for each blob |
 |-|-|-|
@@ -45,6 +45,8 @@ Only `compact` takes longer as the store grows, apart from the occasional doubli
 | Read at random, and compare | 890 ns | 550 ns |
 | Replace at random | 660 ns | 460 ns |
 | Compact, after removing half | 70 ms in all | |
+
+On a first run, while the system was still supplying fresh memory, a put took about 1,100 ns.
 
 Those blobs fill 98% of the pages. After half are removed at random they fill 53%, and after a compaction 98% again.
 

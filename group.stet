@@ -1,6 +1,6 @@
 // A few scattered pages that are treated as one run of bytes, and cut into equal slots.
 
-import ./layout { BlobSize, GroupLength, Layout, SlotSize, longest_group, page_size }
+import ./layout { Layout, longest_group, page_size }
 
 // Each page is an allocation of its own, so nothing depends on two pages being adjacent.
 type Page = Box<[u8; page_size]>
