@@ -18,11 +18,10 @@ pub data Layout { pages: GroupLength, slots: SlotCount, slot_size: SlotSize }
 
 // Returns the layout of the groups that hold blobs of this size.
 pub fn layout_for(blob_size: BlobSize, max_pages: GroupLength = longest_group) -> Layout {
-  spec rounded = size_step * max(1, (blob_size + size_step - 1) / size_step)
-
   claim result.slot_size >= blob_size and result.pages <= max_pages
-  claim wastes_least(result.pages, rounded, max_pages)
-  claim result.slots == result.pages * page_size / rounded
+  claim wastes_least(result.pages, rounded(blob_size), max_pages)
+  claim result.slots == result.pages * page_size / rounded(blob_size)
+  claim result.slot_size == result.pages * page_size / result.slots / size_step * size_step
 
   size = max(blob_size.round_up(size_step), size_step)
   pages = best_length(size, max_pages)
@@ -40,6 +39,14 @@ fn best_length(slot_size: SlotSize, max_pages: GroupLength) -> GroupLength {
 
   var best: GroupLength = 1
   for pages in 2..max_pages + 1 {
+    invariant best < pages and wastes_least(best, slot_size, pages - 1)
+
+    prove every other in 1..pages {
+      if saving(pages, best, slot_size) > 0 { saving(pages, other, slot_size) > 0 }
+    } by {
+      savings_add_up(pages, best, other, slot_size)
+    }
+
     if wasted(pages, slot_size) * best < wasted(best, slot_size) * pages { best = pages }
   }
 
@@ -48,10 +55,57 @@ fn best_length(slot_size: SlotSize, max_pages: GroupLength) -> GroupLength {
 
 fn wasted(pages: GroupLength, slot_size: SlotSize) -> Int { pages * page_size % slot_size }
 
-// Whether no permitted length wastes a smaller fraction than `pages` does. The fractions are
-// cross-multiplied to keep them exact.
+spec fn rounded(size: Int) -> Int { size_step * max(1, (size + size_step - 1) / size_step) }
+
+// Positive if groups of `pages` waste a smaller fraction than groups of `other` do, and 0 if
+// they're tied. The fractions are cross-multiplied to keep them exact.
+spec fn saving(pages: Int, other: Int, slot_size: Int) -> Int {
+  opaque
+
+  require slot_size > 0
+
+  (other * page_size % slot_size) * pages - (pages * page_size % slot_size) * other
+}
+
+// Whether no permitted length wastes a smaller fraction than `pages` does, and no shorter one ties.
 spec fn wastes_least(pages: Int, slot_size: Int, max_pages: Int) -> Bool {
-  slot_size > 0 and every other in 1..=max_pages {
-    (pages * page_size % slot_size) * other <= (other * page_size % slot_size) * pages
-  }
+  slot_size > 0
+    and (every other in 1..=max_pages { saving(pages, other, slot_size) >= 0 })
+    and every other in 1..pages { saving(pages, other, slot_size) > 0 }
+}
+
+proof fn savings_add_up(a: GroupLength, b: GroupLength, c: GroupLength, size: SlotSize) {
+  claim if saving(a, b, size) > 0 and saving(b, c, size) >= 0 { saving(a, c, size) > 0 }
+
+  prove saving(a, c, size) * b == saving(a, b, size) * c + saving(b, c, size) * a
+}
+
+// A larger blob that still fits a size's slots gets the same layout. So stretching the slots never
+// makes another length the better one, and a group's slot size is enough to tell its layout.
+pub proof fn layout_is_shared(size: BlobSize, larger: BlobSize, max_pages: GroupLength) {
+  require size <= larger <= layout_for(size, max_pages).slot_size
+
+  claim layout_for(larger, max_pages) == layout_for(size, max_pages)
+
+  a = layout_for(size, max_pages)
+  b = layout_for(larger, max_pages)
+  prove rounded(size) <= rounded(larger) <= a.slot_size
+  prove a.slots * rounded(larger) <= a.pages * page_size
+  prove a.pages * page_size / rounded(larger) == a.slots
+  prove b.pages * page_size / rounded(size) >= b.slots
+  has_most_slots(a.pages, b.pages, rounded(size), max_pages)
+  has_most_slots(b.pages, a.pages, rounded(larger), max_pages)
+  prove (b.pages * page_size / rounded(size)) * a.pages >= b.slots * a.pages
+  prove a.pages == b.pages
+}
+
+// The length that wastes least is the one with the most slots to a page.
+proof fn has_most_slots(best: GroupLength, other: GroupLength, size: SlotSize, max_pages: Int) {
+  spec lead = (best * page_size / size) * other - (other * page_size / size) * best
+
+  require other <= max_pages, wastes_least(best, size, max_pages)
+
+  claim lead >= 0 and (lead > 0 or best <= other)
+
+  prove saving(best, other, size) == lead * size by { unfold saving(best, other, size) }
 }
