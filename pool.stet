@@ -1,17 +1,15 @@
 // Owns all the groups. It finds a slot for each blob, and takes and releases pages to suit.
 
+import ./classes { SizeClasses }
 import ./group { Group }
-import ./layout { GroupLength, Layout, layout_for, page_size, size_step }
+import ./layout { GroupLength, page_size }
 import ./ranking { GroupId, Positions, Ranking }
 
 pub data Place { group: GroupId, slot: u16 }
 
-// The groups that share a layout.
-type SizeClass { layout: Layout, ranking: Ranking }
-
 pub type Pool {
-  classes: List<SizeClass>,
-  class_by_steps: List<u8>,  // The class for each size, counted in steps of size_step.
+  classes: SizeClasses,
+  rankings: List<Ranking>,  // The groups of each class.
   groups: List<Group?>,
   vacant_ids: List<GroupId> = [],
   positions: Positions = [],
@@ -24,25 +22,17 @@ pub type Pool {
   }
 
 pub fn Pool.new(max_group_pages: GroupLength) -> Pool {
-  var classes = List<SizeClass>(), class_by_steps = List<u8>()
-  for size in 0..=page_size by size_step {
-    layout = layout_for(size, max_group_pages)
-    if classes.last()?.layout != layout {
-      classes.push(SizeClass { layout, ranking: Ranking.new(layout.slots) })
-    }
-
-    class_by_steps.push(u8(classes.size - 1))
-  }
-
-  Pool { classes, class_by_steps, groups: [] }
+  classes = SizeClasses.new(max_group_pages)
+  rankings = classes.layouts.map(layout => Ranking.new(layout.slots))
+  Pool { classes, rankings, groups: [] }
 }
 
 // Copies a blob into the fullest group that has room for it, or else into a new one.
 pub fn Pool.store(edit self, blob: [u8], owner: u32) -> Place {
   require blob.size <= page_size
 
-  class = @class_for(blob.size)
-  group = @classes[class].ranking.fullest_with_room() else { @add_group(class) }
+  class = @classes.class_for(blob.size)
+  group = @rankings[class].fullest_with_room() else { @add_group(class) }
   place = @occupy(class, group, owner)
   @group(group).write(place.slot, blob)
   place
@@ -58,14 +48,19 @@ pub fn Pool.free(edit self, place: Place) {
   edit group = @group(place.group)
   group.vacate(place.slot)
   used = group.used
-  class = @class_for(group.slot_size)
-  @classes[class].ranking.demote(place.group, used, edit @positions)
+  class = @classes.class_for(group.slot_size)
+  @rankings[class].demote(place.group, used, edit @positions)
   if used == 0 { _ = @remove_group(place.group) }
 }
 
 // Returns how many pages a compaction would release now.
 pub fn Pool.reclaimable_pages(self) -> Size {
-  @classes.sum(class => class.ranking.spare_groups() * class.layout.pages)
+  var pages: Size = 0
+  for class, ranking in @rankings {
+    pages += ranking.spare_groups() * @classes.layouts[class].pages
+  }
+
+  pages
 }
 
 // Empties the sparsest groups into the fullest, and returns how many pages that released. It calls
@@ -74,9 +69,9 @@ pub fn Pool.compact(edit self, on_move: fn(u32, Place)) -> Size {
   claim result == old @pages - @pages
 
   var released: Size = 0
-  for class in 0..@classes.size {
-    for _ in 0..@classes[class].ranking.spare_groups() {
-      source = @remove_group(@classes[class].ranking.remove_sparsest())
+  for class in 0..@rankings.size {
+    for _ in 0..@rankings[class].spare_groups() {
+      source = @remove_group(@rankings[class].remove_sparsest())
       @move_blobs(class, source, on_move)
       released += source.page_count()
     }
@@ -87,10 +82,10 @@ pub fn Pool.compact(edit self, on_move: fn(u32, Place)) -> Size {
 
 // Copies the blobs of a spare group into the other groups of its class.
 fn Pool.move_blobs(edit self, class: Size, source: Group, on_move: fn(u32, Place)) {
-  for i in 0..@classes[class].layout.slots {
+  for i in 0..@classes.layouts[class].slots {
     slot = u16(i)
     owner = source.owner(slot) else continue
-    group = @classes[class].ranking.fullest_with_room()
+    group = @rankings[class].fullest_with_room()
       else panic("the other groups have room for a spare one's blobs")
 
     place = @occupy(class, group, owner)
@@ -98,8 +93,6 @@ fn Pool.move_blobs(edit self, class: Size, source: Group, on_move: fn(u32, Place
     on_move(owner, place)
   }
 }
-
-fn Pool.class_for(self, size: Size) -> Size { @class_by_steps[size.ceil_div(size_step)] }
 
 fn Pool.group(self, id: GroupId) -> edit Group {
   @groups[Int(id)] else panic("a released group's id isn't kept")
@@ -110,7 +103,7 @@ fn Pool.occupy(edit self, class: Size, id: GroupId, owner: u32) -> Place {
   edit group = @group(id)
   slot = group.occupy(owner)
   used = group.used
-  @classes[class].ranking.promote(used)
+  @rankings[class].promote(used)
   Place { group: id, slot }
 }
 
@@ -120,10 +113,10 @@ fn Pool.add_group(edit self, class: Size) -> GroupId {
     GroupId(u32(@groups.size - 1))
   }
 
-  layout = @classes[class].layout
+  layout = @classes.layouts[class]
   @groups[Int(id)] = Group.new(layout)
   @pages += layout.pages
-  @classes[class].ranking.add_empty(id, edit @positions)
+  @rankings[class].add_empty(id, edit @positions)
   id
 }
 

@@ -1,3 +1,5 @@
+import ./layout { layout_for }
+
 // Four of these fit in a group of three pages.
 const blob: List<u8> = List.filled(3072, u8(7))
 
