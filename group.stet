@@ -16,36 +16,77 @@ pub type Group {
   pub readonly slot_size: u16,
   pub readonly used: u16,
   first_free: u16,  // This is slots.size if the group is full.
+  pub readonly layout: ProofOnly<Layout>,
+  free_list: ProofOnly<List<Size>>,
 }
+  // The group really has its layout.
+  claim @slot_size == @layout.slot_size and @slots.size == @layout.slots
+  claim every i in 0..longest_group { (@pages[i] is not none) == (i < @layout.pages) }
+
+  // The links go through as many free slots as there are, and through none twice.
+  claim @used == @slots.count(slot => slot is :taken(_))
+  claim @used + @free_list.size == @slots.size
+  claim @free_list.all_distinct(slot => slot)
+  claim @free_list.size == 0 or @free_list[0] == @first_free
+  claim every i, slot in @free_list {
+    @slots.get(slot) is some(:free(next))
+      and (i + 1 == @free_list.size or next == @free_list[i + 1])
+  }
 
 pub fn Group.new(layout: Layout) -> Group {
-  claim result.page_count() == layout.pages
+  claim result.layout == layout and result.used == 0
+  claim every slot: u16 { result.content(slot) is none }
 
   var pages: [Page?; longest_group] = [none; longest_group]
   for i in 0..layout.pages { pages[i] = Box.of([u8(0); page_size]) }
   slots = List.filled_by(layout.slots, i => Slot.free(u16(i + 1)))
-  Group { pages, slots, slot_size: u16(layout.slot_size), used: 0, first_free: 0 }
+  Group {
+    pages,
+    slots,
+    slot_size: u16(layout.slot_size),
+    used: 0,
+    first_free: 0,
+    layout: proof_only(layout),
+    free_list: proof_only(range_list(0, layout.slots)),
+  }
 }
 
-pub fn Group.page_count(self) -> Size { @pages.count(page => page is not none) }
+pub fn Group.page_count(self) -> Size {
+  claim result == @layout.pages
 
-// Takes a free slot, which there must be, and returns its number.
+  @pages.count(page => page is not none)
+}
+
+// Takes a free slot, and returns its number.
 pub fn Group.occupy(edit self, owner: u32) -> u16 {
+  proved require @used < @layout.slots
+  claim (old self).content(result) is none and @content(result)?.owner == owner
+  claim @used == old @used + 1 and @differs_only_in(result, old self)
+
   slot = @first_free
   :free(next) = @slots[slot] else panic("the free list has only free slots")
   @slots[slot] = :taken(owner)
   @first_free = next
+  @free_list = proof_only(@free_list[1..])
   @used += 1
   slot
 }
 
 pub fn Group.vacate(edit self, slot: u16) {
+  proved require @content(slot) is not none
+  claim @content(slot) is none
+  claim @used == old @used - 1 and @differs_only_in(slot, old self)
+
   @slots[slot] = :free(@first_free)
   @first_free = slot
+  @free_list = proof_only([Size(slot)] + @free_list)
   @used -= 1
 }
 
 pub fn Group.owner(self, slot: u16) -> u32? {
+  proved require slot < @layout.slots
+  claim result == @content(slot)?.owner
+
   if @slots[slot] is :taken(owner) { owner } else { none }
 }
 
@@ -53,19 +94,28 @@ pub fn Group.owner(self, slot: u16) -> u32? {
 pub fn Group.write(edit self, slot: u16, blob: [u8]) {
   require blob.size <= @slot_size
 
+  proved require slot < @layout.slots
   claim every i in 0..blob.size { @byte_at(@slot_start(slot) + i) == blob[i] }
   claim @changed_only(old self, @slot_start(slot), blob.size)
-  claim @page_count() == (old self).page_count()
+  claim @bytes(slot)[..blob.size] == blob
+  claim @content(slot)?.owner == (old self).content(slot)?.owner
+  claim @used == old @used and @differs_only_in(slot, old self)
 
+  spec before = self
+  proof slot_is_inside(self, slot)
   @write_at(@start_of(slot), blob)
+  proof other_slots_are_kept(before, self, slot, blob.size)
 }
 
 // Fills the buffer from the start of a slot.
 pub fn Group.read(self, slot: u16, edit buffer: [u8]) {
   require buffer.size <= @slot_size
 
+  proved require slot < @layout.slots
   claim every i in 0..buffer.size { @byte_at(@slot_start(slot) + i) == buffer[i] }
+  claim buffer == @bytes(slot)[..buffer.size]
 
+  proof slot_is_inside(self, slot)
   span = span_at(@start_of(slot), buffer.size)
   buffer[..span.head].copy_from(@page(span.page)[span.offset..span.offset + span.head])
   if span.tail > 0 {
@@ -77,27 +127,36 @@ pub fn Group.read(self, slot: u16, edit buffer: [u8]) {
 pub fn Group.copy_slot(edit self, slot: u16, source: Group, source_slot: u16) {
   require source.slot_size == @slot_size
 
+  proved require slot < @layout.slots and source_slot < source.layout.slots
   claim every i in 0..@slot_size {
     @byte_at(@slot_start(slot) + i) == source.byte_at(source.slot_start(source_slot) + i)
   }
 
   claim @changed_only(old self, @slot_start(slot), @slot_size)
-  claim @page_count() == (old self).page_count()
+  claim @bytes(slot) == source.bytes(source_slot)
+  claim @content(slot)?.owner == (old self).content(slot)?.owner
+  claim @used == old @used and @differs_only_in(slot, old self)
 
+  spec before = self
+  proof slot_is_inside(self, slot)
+  proof slot_is_inside(source, source_slot)
   start = @start_of(slot)
   span = span_at(source.start_of(source_slot), @slot_size)
   @write_at(start, source.page(span.page)[span.offset..span.offset + span.head])
   if span.tail > 0 {
     @write_at(start + span.head, source.page(span.page + 1)[..span.tail])
   }
+
+  proof other_slots_are_kept(before, self, slot, @slot_size)
 }
 
 fn Group.start_of(self, slot: u16) -> Size { Int(slot) * @slot_size }
 
 fn Group.write_at(edit self, start: Size, bytes: [u8]) {
+  proved require bytes.size <= page_size and start < @layout.pages * page_size
+  proved require start + bytes.size <= @layout.pages * page_size
   claim every i in 0..bytes.size { @byte_at(start + i) == bytes[i] }
   claim @changed_only(old self, start, bytes.size)
-  claim @page_count() == (old self).page_count()
 
   span = span_at(start, bytes.size)
   @page(span.page)[span.offset..span.offset + span.head].copy_from(bytes[..span.head])
@@ -121,18 +180,64 @@ fn span_at(start: Size, size: Size) -> Span {
   Span { page: start / page_size, offset, head, tail: size - head }
 }
 
+// What a taken slot holds. Its bytes go on to the end of the slot, past those of the blob.
+pub spec data Content { owner: u32, bytes: List<u8>, layout: Layout }
+
+pub spec fn Group.content(self, slot: Int) -> Content? {
+  :taken(owner) = try @slots.get(slot) else return none
+  Content { owner, bytes: @bytes(slot), layout: @layout }
+}
+
+pub spec fn Group.bytes(self, slot: Int) -> [u8] { bytes_in(@pages, @slot_start(slot), @slot_size) }
+
+pub spec fn Group.differs_only_in(self, slot: Int, before: Group) -> Bool {
+  @layout == before.layout
+    and every other: u16 { other == slot or @content(other) == before.content(other) }
+}
+
 // The claims above see a group as one run of bytes, by these definitions.
 
 spec fn Group.slot_start(self, slot: Int) -> Int { slot * @slot_size }
 
-spec fn Group.byte_at(self, at: Int) -> u8? {
+spec fn Group.byte_at(self, at: Int) -> u8? { byte_in(@pages, at) }
+
+spec fn bytes_in(pages: [Page?; longest_group], start: Int, size: u16) -> [u8] {
+  opaque
+
+  claim result.size == size
+  claim every i in 0..size { result[i] == (byte_in(pages, start + i) else 0) }
+
+  range_list(0, size).map(i => byte_in(pages, start + i) else 0)
+}
+
+spec fn byte_in(pages: [Page?; longest_group], at: Int) -> u8? {
   if not 0 <= at < longest_group * page_size { return none }
-  page = try @pages[at / page_size]
+  page = try pages[at / page_size]
   page.value[at % page_size]
 }
 
 spec fn Group.changed_only(self, before: Group, start: Int, size: Int) -> Bool {
   every at: Int {
     start <= at < start + size or @byte_at(at) == before.byte_at(at)
+  }
+}
+
+proof fn slot_is_inside(group: Group, slot: u16) {
+  require slot < group.layout.slots
+
+  claim group.slot_start(slot) + group.slot_size <= group.layout.pages * page_size
+}
+
+// Slots don't overlap.
+proof fn other_slots_are_kept(before: Group, after: Group, slot: u16, size: Int) {
+  require after.layout == before.layout and after.slots == before.slots
+  require size <= after.slot_size and after.changed_only(before, after.slot_start(slot), size)
+
+  claim after.differs_only_in(slot, before)
+
+  prove every other: u16 { other == slot or after.bytes(other) == before.bytes(other) } by {
+    prove other == slot
+      or after.slot_start(other) + after.slot_size <= after.slot_start(slot)
+      or after.slot_start(slot) + after.slot_size <= after.slot_start(other)
   }
 }
