@@ -7,10 +7,12 @@ pub const longest_group = 8
 // keeps a partly filled group of its own, and those cost more than the tighter fit saves.
 pub const size_step = 16
 
+pub const most_slots = longest_group * page_size / size_step
+
 pub type BlobSize = Int where 0 <= it <= page_size
 pub type SlotSize = Int where size_step <= it <= page_size
 pub type GroupLength = Int where 1 <= it <= longest_group
-pub type SlotCount = Int where 1 <= it <= longest_group * page_size / size_step
+pub type SlotCount = Int where 1 <= it <= most_slots
 
 // The shape of a group: `slots` slots of `slot_size` bytes, laid end to end across `pages` pages.
 pub data Layout { pages: GroupLength, slots: SlotCount, slot_size: SlotSize }

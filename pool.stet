@@ -50,7 +50,7 @@ pub fn Pool.free(edit self, place: Place) {
   used = group.used
   class = @classes.class_for(group.slot_size)
   @rankings[class].demote(place.group, used, edit @positions)
-  if used == 0 { _ = @remove_group(place.group) }
+  if used == 0 { _ = @remove_sparsest(class) }
 }
 
 // Returns how many pages a compaction would release now.
@@ -71,7 +71,7 @@ pub fn Pool.compact(edit self, on_move: fn(u32, Place)) -> Size {
   var released: Size = 0
   for class in 0..@rankings.size {
     for _ in 0..@rankings[class].spare_groups() {
-      source = @remove_group(@rankings[class].remove_sparsest())
+      source = @remove_sparsest(class)
       @move_blobs(class, source, on_move)
       released += source.page_count()
     }
@@ -120,8 +120,9 @@ fn Pool.add_group(edit self, class: Size) -> GroupId {
   id
 }
 
-// Takes out a group that's no longer ranked. Its pages are released when the result is dropped.
-fn Pool.remove_group(edit self, id: GroupId) -> Group {
+// Takes out a class's sparsest group. Its pages are released when the result is dropped.
+fn Pool.remove_sparsest(edit self, class: Size) -> Group {
+  id = @rankings[class].remove_sparsest()
   group = @groups[Int(id)].take() else panic("a released group's id isn't kept")
   @pages -= group.page_count()
   @vacant_ids.push(id)

@@ -4,7 +4,7 @@
 // time, so it can change tiers by standing at the edge of its own, and moving that edge past
 // itself.
 
-import ./layout { SlotCount }
+import ./layout { SlotCount, most_slots }
 
 pub type GroupId = distinct u32
 
@@ -17,50 +17,113 @@ pub type Ranking {
   // The edges of the tiers: fuller_than[n] groups have more than n blobs. There's an entry for each
   // slot of a group, so the last one counts the groups that are full.
   fuller_than: List<u32>,
+
+  pub readonly counts: ProofOnly<List<u16>>,  // How many blobs each group of the order has.
 }
+  claim 1 <= @fuller_than.size <= most_slots
+  claim @counts.size == @order.size and @order.size <= u32.max_value()
+  claim every count in @counts { count <= @fuller_than.size }
+  claim every later in 0..@counts.size {
+    every earlier in 0..later { @counts[earlier] >= @counts[later] }
+  }
+
+  claim every n, edge in @fuller_than {
+    edge <= @order.size and every i, count in @counts { (i < edge) == (count > n) }
+  }
+
+  claim @fuller_than.sum(groups => Int(groups)) == @counts.sum()
 
 pub fn Ranking.new(slots: SlotCount) -> Ranking {
-  Ranking { order: [], fuller_than: List.filled(slots, u32(0)) }
+  claim result.order.size == 0 and result.slots() == slots
+
+  Ranking { order: [], fuller_than: List.filled(slots, u32(0)), counts: proof_only([]) }
 }
 
 pub fn Ranking.fullest_with_room(self) -> GroupId? {
+  claim result == @order.get(@full_groups())
+  claim every i, count in @counts { (i < @full_groups()) == (count == @slots()) }
+
   @order.get(@fuller_than[@fuller_than.size - 1])
 }
 
 pub fn Ranking.add_empty(edit self, group: GroupId, edit positions: Positions) {
+  proved require @order.size < u32.max_value()
+
   positions.grow_to(Int(group) + 1, 0)
   positions[Int(group)] = u32(@order.size)
   @order.push(group)
+  @counts = proof_only(@counts + [0])
 }
 
 // Records that the group from fullest_with_room has gained a blob, and now has `used` of them. It's
 // the first of its tier, so it doesn't have to move.
-pub fn Ranking.promote(edit self, used: u16) { @fuller_than[used - 1] += 1 }
+pub fn Ranking.promote(edit self, used: u16) {
+  spec at = (old self).full_groups()
 
-// Records that a group has lost a blob, and now has `used` of them. If that's none, the group
-// leaves the ranking.
+  proved require @counts.get(at) is some(count) and used == count + 1
+  claim @counts == (old @counts).with_item_at(at, used) and @slots() == (old self).slots()
+
+  prove @counts[at] < @slots()
+  prove @fuller_than[used - 1] == at
+  @fuller_than[used - 1] += 1
+  @counts = proof_only(@counts.with_item_at(at, used))
+}
+
+// Records that a group has lost a blob, and now has `used` of them.
 pub fn Ranking.demote(edit self, group: GroupId, used: u16, edit positions: Positions) {
+  proved require every id in @order { Int(id) < positions.size }
+  proved require positions.get(Int(group)) is some(at)
+    and @order.get(at) == group
+    and @counts[at] == used + 1
+
+  spec last = @fuller_than[used] - 1
+  prove last >= positions[Int(group)] and @counts[last] == used + 1
+  prove every i in last + 1..@counts.size { @counts[i] <= used }
   @fuller_than[used] -= 1
   edge = @fuller_than[used]
   displaced = @order[edge]
   @order.swap(positions[Int(group)], edge)
   positions.swap(Int(group), Int(displaced))
-  if used == 0 { @order.pop() }
+  @counts = proof_only(@counts.with_item_at(edge, used))
 }
 
 // Returns how many groups wouldn't be needed if the blobs were packed as tightly as they can be.
 pub fn Ranking.spare_groups(self) -> Size {
+  claim result == @order.size - @counts.sum().ceil_div(@slots())
+
+  proof sum_bounds(@counts, count => count, 0, @slots())
+
   // A group with n blobs is counted in n of the entries.
   blobs = @fuller_than.sum(groups => Int(groups))
   @order.size - blobs.ceil_div(@fuller_than.size)
 }
 
-// Takes the group with the fewest blobs out of the ranking. There has to be one.
+// Takes the group with the fewest blobs out of the ranking.
 pub fn Ranking.remove_sparsest(edit self) -> GroupId {
-  for edit edge in @fuller_than {
+  proved require @order.size > 0
+  claim old @order == @order + [result] and @counts == (old @counts)[..@order.size]
+  claim @slots() == (old self).slots()
+
+  spec before = @fuller_than
+  spec fewest = @counts[@order.size - 1]
+  prove every n, edge in before { (edge == @order.size) == (n < fewest) }
+  for done, edit edge in @fuller_than {
+    invariant done <= fewest and @fuller_than.size == before.size
+    invariant every n, was in before {
+      @fuller_than[n] == if n < done { was - 1 } else { was }
+    }
+
+    invariant @fuller_than.sum(groups => Int(groups)) == @counts.sum() - done
+
     if edge < @order.size { break }
     edge -= 1
   }
 
+  @counts = proof_only(@counts[..@order.size - 1])
   @order.pop() else panic("there's a group to remove")
 }
+
+// How many slots each group has.
+pub spec fn Ranking.slots(self) -> Int { @fuller_than.size }
+
+pub spec fn Ranking.full_groups(self) -> Int { @fuller_than.last() else 0 }

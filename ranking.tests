@@ -10,6 +10,7 @@ test "groups stay sorted, and the fullest with room is offered" (steps: List<Ste
       group = ranking.order[Int(pick) % ranking.order.size]
       used[Int(group)] -= 1
       ranking.demote(group, used[Int(group)], edit positions)
+      if used[Int(group)] == 0 { expect ranking.remove_sparsest() == group }
     } else if step is :remove_sparsest {
       fewest = used.filter(n => n > 0).min() else continue
       expect replace(edit used[Int(ranking.remove_sparsest())], 0) == fewest
