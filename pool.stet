@@ -1,15 +1,15 @@
 // Owns all the groups. It finds a slot for each blob, and takes and releases pages to suit.
 
 import ./classes { SizeClasses }
-import ./group { Group }
-import ./layout { GroupLength, page_size }
+import ./group { Content, Group }
+import ./layout { GroupLength, Layout, layout_for, page_size }
 import ./ranking { GroupId, Positions, Ranking }
 
 pub data Place { group: GroupId, slot: u16 }
 
 pub type Pool {
-  classes: SizeClasses,
-  rankings: List<Ranking>,  // The groups of each class.
+  pub readonly classes: SizeClasses,
+  pub readonly rankings: List<Ranking>,  // The groups of each class.
   groups: List<Group?>,
   vacant_ids: List<GroupId> = [],
   positions: Positions = [],
@@ -21,7 +21,41 @@ pub type Pool {
     every j in 0..i { @vacant_ids[i] != @vacant_ids[j] }
   }
 
+  claim @vacant_ids.size == @groups.count(group => group is none)
+  claim @groups.size <= u32.max_value()
+
+  // Each ranking has the groups of its layout and no others, and knows how full they are.
+  claim @rankings.size == @classes.layouts.size
+  claim every class, ranking in @rankings {
+    layout = @classes.layouts[class]
+    ranking.slots() == layout.slots
+      and ranking.order.size == groups_with(@groups, layout)
+      and ranking.counts.sum() == blobs_with(@groups, layout)
+  }
+
+  claim every class, ranking in @rankings {
+    every at, id in ranking.order {
+      @groups.get(Int(id)) is some(some(group))
+        and group.layout == @classes.layouts[class]
+        and group.used == ranking.counts[at]
+        and @positions.get(Int(id)) == at
+    }
+  }
+
+  claim every id, held in @groups {
+    if held is some(group) {
+      @rankings.get(@classes.class_of(group.slot_size)) is some(ranking)
+        and @positions.get(id) is some(at)
+        and ranking.order.get(at) is some(ranked)
+        and Int(ranked) == id
+    }
+  }
+
 pub fn Pool.new(max_group_pages: GroupLength) -> Pool {
+  claim result.classes.max_group_pages == max_group_pages
+  claim result.pages == 0 and result.blob_count() == 0 and result.has_no_empty_group()
+  claim every place: Place { result.content(place) is none }
+
   classes = SizeClasses.new(max_group_pages)
   rankings = classes.layouts.map(layout => Ranking.new(layout.slots))
   Pool { classes, rankings, groups: [] }
@@ -30,6 +64,20 @@ pub fn Pool.new(max_group_pages: GroupLength) -> Pool {
 // Copies a blob into the fullest group that has room for it, or else into a new one.
 pub fn Pool.store(edit self, blob: [u8], owner: u32) -> Place {
   require blob.size <= page_size
+
+  spec was = old self
+  spec layout = layout_for(blob.size, was.classes.max_group_pages)
+
+  proved require @has_no_empty_group() and @blob_count() < u32.max_value()
+  claim was.content(result) is none and @differs_only_in(result, was)
+  claim @content(result) is some(content)
+    and content.owner == owner
+    and content.layout == layout
+    and blob.is_prefix_of(content.bytes)
+
+  claim @has_no_empty_group() and @blob_count() == was.blob_count() + 1
+  claim @pages == was.pages + if was.has_room(layout) { 0 } else { layout.pages }
+  claim was.none_with_room_is_fuller(result.group, layout)
 
   class = @classes.class_for(blob.size)
   group = @rankings[class].fullest_with_room() else { @add_group(class) }
@@ -40,11 +88,22 @@ pub fn Pool.store(edit self, blob: [u8], owner: u32) -> Place {
 
 // Fills the buffer from the start of a slot.
 pub fn Pool.read(self, place: Place, edit buffer: [u8]) {
+  proved require @content(place) is some(content) and buffer.size <= content.bytes.size
+  claim @content(place) is some(content) and buffer == content.bytes[..buffer.size]
+
   @group(place.group).read(place.slot, edit buffer)
 }
 
 // Frees a slot, and releases its group's pages if no other slot there is taken.
 pub fn Pool.free(edit self, place: Place) {
+  spec was = old self
+
+  proved require @has_no_empty_group() and @content(place) is not none
+  claim @content(place) is none and @differs_only_in(place, was)
+  claim @has_no_empty_group() and @blob_count() == was.blob_count() - 1
+  claim was.group_at(place.group) is some(from)
+    and @pages == was.pages - if from.used == 1 { from.layout.pages } else { 0 }
+
   edit group = @group(place.group)
   group.vacate(place.slot)
   used = group.used
@@ -100,6 +159,21 @@ fn Pool.group(self, id: GroupId) -> edit Group {
 
 // Takes a slot in a group, which has to be the fullest in its class that has room.
 fn Pool.occupy(edit self, class: Size, id: GroupId, owner: u32) -> Place {
+  spec was = old self
+
+  proved require class < @rankings.size and @rankings[class].fullest_with_room() == id
+  claim result.group == id and result.slot < @classes.layouts[class].slots
+  claim was.content(result) is none and @differs_only_in(result, was)
+  claim @content(result) is some(content)
+    and content.owner == owner
+    and content.layout == @classes.layouts[class]
+
+  claim every other: GroupId {
+    @used(other) == if other == id { (was.used(id) else 0) + 1 } else { was.used(other) }
+  }
+
+  claim @blob_count() == was.blob_count() + 1
+
   edit group = @group(id)
   slot = group.occupy(owner)
   used = group.used
@@ -108,6 +182,25 @@ fn Pool.occupy(edit self, class: Size, id: GroupId, owner: u32) -> Place {
 }
 
 fn Pool.add_group(edit self, class: Size) -> GroupId {
+  spec was = old self
+
+  proved require class < @rankings.size and @rankings[class].fullest_with_room() is none
+  proved require @has_no_empty_group() and @blob_count() < u32.max_value()
+  claim @rankings[class].fullest_with_room() == result and was.used(result) is none
+  claim every id: GroupId {
+    @used(id) == if id == result { 0 } else { was.used(id) }
+  }
+
+  claim every place: Place { @content(place) == was.content(place) }
+  claim @blob_count() == was.blob_count()
+  claim @pages == was.pages + @classes.layouts[class].pages
+
+  // A new id is only needed if each of the others has a blob, so there are no more ids than blobs.
+  prove if @vacant_ids.size == 0 { @groups.size <= @blob_count() } by {
+    count_range(@groups, group => group is none)
+    sum_bounds(@groups, group => group?.used else 0, 1, 0xffff)
+  }
+
   id = @vacant_ids.pop() else {
     @groups.push(none)
     GroupId(u32(@groups.size - 1))
@@ -122,9 +215,65 @@ fn Pool.add_group(edit self, class: Size) -> GroupId {
 
 // Takes out a class's sparsest group. Its pages are released when the result is dropped.
 fn Pool.remove_sparsest(edit self, class: Size) -> Group {
+  spec was = old self
+
+  proved require class < @rankings.size and @rankings[class].order.size > 0
+  claim was.rankings[class].order.last() is some(gone)
+    and was.group_at(gone) == result
+    and every id: GroupId {
+      @group_at(id) == if id == gone { none } else { was.group_at(id) }
+    }
+
+  claim @blob_count() == was.blob_count() - result.used
+  claim @pages == was.pages - result.layout.pages
+
   id = @rankings[class].remove_sparsest()
   group = @groups[Int(id)].take() else panic("a released group's id isn't kept")
   @pages -= group.page_count()
   @vacant_ids.push(id)
   group
+}
+
+// The claims are written in terms of these definitions, which look at the groups themselves and not
+// at the rankings.
+
+pub spec fn Pool.group_at(self, id: GroupId) -> Group? { try @groups.get(Int(id)) }
+
+pub spec fn Pool.used(self, id: GroupId) -> Int? { @group_at(id)?.used }
+
+pub spec fn Pool.content(self, place: Place) -> Content? {
+  (try @group_at(place.group)).content(place.slot)
+}
+
+pub spec fn Pool.differs_only_in(self, place: Place, was: Pool) -> Bool {
+  every other: Place { other == place or @content(other) == was.content(other) }
+}
+
+pub spec fn Pool.blob_count(self) -> Int { @groups.sum(group => group?.used else 0) }
+
+pub spec fn Pool.has_no_empty_group(self) -> Bool {
+  every id: GroupId { @used(id) != 0 }
+}
+
+pub spec fn Pool.has_room(self, layout: Layout) -> Bool {
+  any id: GroupId { @has_room_in(id, layout) }
+}
+
+// A group that isn't there yet counts as empty.
+pub spec fn Pool.none_with_room_is_fuller(self, chosen: GroupId, layout: Layout) -> Bool {
+  every id: GroupId {
+    if @has_room_in(id, layout) { (@used(id) else 0) <= (@used(chosen) else 0) }
+  }
+}
+
+spec fn Pool.has_room_in(self, id: GroupId, layout: Layout) -> Bool {
+  @group_at(id) is some(group) and group.layout == layout and group.used < layout.slots
+}
+
+spec fn groups_with(groups: [Group?], layout: Layout) -> Int {
+  groups.count(group => group?.layout == layout)
+}
+
+spec fn blobs_with(groups: [Group?], layout: Layout) -> Int {
+  groups.sum(held => if held is some(group) and group.layout == layout { group.used } else { 0 })
 }
