@@ -64,9 +64,9 @@ pub fn Store.put(edit self, blob: [u8]) -> Handle fails PutError {
   claim fails == (blob.size > page_size or (old self).handles.is_used_up())
 
   if blob.size > page_size { fail :too_large(blob.size) }
-  handle =
-    @handles.insert(u16(blob.size), owner => @pool.store(blob, owner)) else fail :out_of_handles
-
+  owner = @handles.next_index() else fail :out_of_handles
+  place = @pool.store(blob, owner)
+  handle = @handles.insert(blob.size, place)
   @blob_count += 1
   @stored_bytes += blob.size
   handle

@@ -1,6 +1,7 @@
 // Maps each handle to where its blob is now, so that a blob can move while its handle stays the
 // same.
 
+import ./layout { BlobSize, page_size }
 import ./pool { Place }
 import ./ranking { GroupId }
 
@@ -8,8 +9,12 @@ import ./ranking { GroupId }
 // old handles.
 const last_generation: u32 = 0xffff_fffe
 
+// The last u32 is left out, so that a count of blobs or groups fits in one too.
+pub const most_entries: u32 = 0xffff_ffff
+
 // Refers to a blob. Nothing ties it to one store, so use it only with the store that it came from.
 pub type Handle { index: u32, generation: u32 }
+  claim @generation % 2 == 1
 
 pub Handle is Equal
 
@@ -19,33 +24,75 @@ pub type Entry { generation: u32, group: GroupId, slot: u16, pub readonly size: 
 
 pub fn Entry.place(self) -> Place { Place { group: @group, slot: @slot } }
 
-pub type HandleTable { entries: List<Entry>, vacant: List<u32> }
+pub type HandleTable { entries: List<Entry>, vacant: List<u32>, pub readonly capacity: u32 }
+  claim @entries.size <= @capacity
+  claim every entry in @entries {
+    entry.generation <= last_generation and entry.size <= page_size
+  }
 
-pub fn HandleTable.new() -> HandleTable { HandleTable { entries: [], vacant: [] } }
+  // The list has each vacant entry once, and no others.
+  claim every index in @vacant { index < @entries.size and @entries[index].is_vacant() }
+  claim @vacant.all_distinct(index => index)
+  claim @vacant.size == @entries.count(entry => entry.is_vacant())
 
-// Calls `store` with the index of a vacant entry, and records the place that it returns. If every
-// index is used up, it returns none and doesn't call `store`.
-pub fn HandleTable.insert(edit self, size: u16, store: fn(u32) -> Place) -> Handle? {
-  index = @vacant.pop() else { try @add_entry() }
-  Place { group, slot } = store(index)
+// Only tests pass a smaller capacity, so that they can reach it.
+pub fn HandleTable.new(capacity: u32 = most_entries) -> HandleTable {
+  claim result.capacity == capacity and result.live_count() == 0 and result.live_bytes() == 0
+  claim every index: u32 { result.generation(index) == 0 }
+
+  HandleTable { entries: [], vacant: [], capacity }
+}
+
+// Returns the index of the entry that `insert` will use, or none if they're all used up.
+pub fn HandleTable.next_index(self) -> u32? {
+  claim (result is none) == @is_used_up()
+  claim if result is some(index) { @live(index) is none and @live_count() < @capacity }
+
+  proof count_range(@entries, entry => entry.is_vacant())
+  proof count_range(@entries, entry => not entry.is_live())
+  @vacant.last() else {
+    if @entries.size < @capacity { u32(@entries.size) } else { none }
+  }
+}
+
+pub fn HandleTable.insert(edit self, size: BlobSize, place: Place) -> Handle {
+  spec was = old self
+
+  proved require @next_index() is not none
+  claim was.next_index() == result.owner() and @differs_only_in(result.owner(), was)
+  claim @has_issued(result) and not was.has_issued(result)
+  claim @get(result) is some(entry) and entry.size == size and entry.place() == place
+  claim @live_count() == was.live_count() + 1 and @live_bytes() == was.live_bytes() + size
+
+  index = @vacant.pop() else {
+    @entries.push(Entry { generation: 0, group: GroupId(0), slot: 0, size: 0 })
+    u32(@entries.size - 1)
+  }
+
   generation = @entries[index].generation + 1
-  @entries[index] = Entry { generation, group, slot, size }
+  @entries[index] = Entry { generation, group: place.group, slot: place.slot, size: u16(size) }
   Handle { index, generation }
 }
 
-// The last u32 is left out, so that a count of blobs or groups fits in one too.
-fn HandleTable.add_entry(edit self) -> u32? {
-  count = try u32.of(@entries.size + 1)
-  @entries.push(Entry { generation: 0, group: GroupId(0), slot: 0, size: 0 })
-  count - 1
-}
-
 pub fn HandleTable.get(self, handle: Handle) -> Entry? {
+  claim if result is some(found) { @live(handle.owner()) == found }
+
   entry = try @entries.get(handle.index)
   if entry.generation == handle.generation { entry } else { none }
 }
 
 pub fn HandleTable.remove(edit self, handle: Handle) -> Entry? {
+  spec was = old self
+
+  claim result == was.get(handle) and @differs_only_in(handle.owner(), was)
+  claim if result is some(removed) {
+    @live(handle.owner()) is none
+      and @live_count() == was.live_count() - 1
+      and @live_bytes() == was.live_bytes() - removed.size
+  } else {
+    identical(self, was)
+  }
+
   entry = try @get(handle)
   @entries[handle.index].generation += 1
   if entry.generation + 1 < last_generation { @vacant.push(handle.index) }
@@ -54,11 +101,65 @@ pub fn HandleTable.remove(edit self, handle: Handle) -> Entry? {
 
 // Records that the blob of the entry at this index has moved.
 pub fn HandleTable.relocate(edit self, index: u32, place: Place) {
+  proved require @live(index) is not none
+  claim @live(index)?.place() == place and @differs_only_in(index, old self)
+  claim @only_moved_since(old self)
+
   edit entry = @entries[index]
   entry.group = place.group
   entry.slot = place.slot
 }
 
+// The claims are written in terms of these definitions.
+
+// The index of a handle's entry, which is how its blob's slot names it.
+pub spec fn Handle.owner(self) -> u32 { @index }
+
+spec fn Entry.is_live(self) -> Bool { @generation % 2 == 1 }
+
+spec fn Entry.is_vacant(self) -> Bool { not @is_live() and @generation < last_generation }
+
+// The entry at this index, if it has a blob.
+pub spec fn HandleTable.live(self, index: u32) -> Entry? {
+  entry = try @entries.get(index)
+  if entry.is_live() { entry } else { none }
+}
+
+pub spec fn HandleTable.generation(self, index: u32) -> Int {
+  @entries.get(index)?.generation else 0
+}
+
+pub spec fn HandleTable.live_count(self) -> Int { @entries.count(entry => entry.is_live()) }
+
+pub spec fn HandleTable.live_bytes(self) -> Int {
+  claim 0 <= result <= page_size * @entries.size
+
+  @entries.sum(entry => if entry.is_live() { entry.size } else { 0 })
+}
+
+// Whether this handle has been returned, even if its blob has been removed since.
+pub spec fn HandleTable.has_issued(self, handle: Handle) -> Bool {
+  handle.generation <= @generation(handle.index)
+}
+
+// Whether every entry that there's room for has a blob, or has been retired.
 pub spec fn HandleTable.is_used_up(self) -> Bool {
-  @vacant.size == 0 and @entries.size >= 0xffff_ffff
+  @entries.size == @capacity and every entry in @entries { not entry.is_vacant() }
+}
+
+// Whether no other entry has changed, and this one hasn't gone back to an earlier generation.
+pub spec fn HandleTable.differs_only_in(self, index: u32, was: HandleTable) -> Bool {
+  @generation(index) >= was.generation(index) and every other: u32 {
+    other == index or @entries.get(other) == was.entries.get(other)
+  }
+}
+
+// Whether nothing has changed but where the blobs are.
+pub spec fn HandleTable.only_moved_since(self, was: HandleTable) -> Bool {
+  @capacity == was.capacity
+    and @live_count() == was.live_count()
+    and @live_bytes() == was.live_bytes()
+    and every index: u32 {
+      @generation(index) == was.generation(index) and @live(index)?.size == was.live(index)?.size
+    }
 }

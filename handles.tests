@@ -2,7 +2,7 @@ const somewhere = Place { group: GroupId(0), slot: 0 }
 
 test "a steady turnover of blobs needs no more entries" {
   var handles = HandleTable.new()
-  for _ in 0..1000 { _ = handles.remove(try handles.insert(1, _ => somewhere)) }
+  for _ in 0..1000 { _ = handles.remove(handles.insert(1, somewhere)) }
   expect handles.entries.size == 1
 }
 
@@ -11,9 +11,22 @@ test "an entry is retired before its generation can wrap around" {
   var handles = HandleTable {
     entries: [Entry { generation: last_generation - 2, group: GroupId(0), slot: 0, size: 0 }],
     vacant: [0],
+    capacity: most_entries,
   }
 
-  last = try handles.insert(1, _ => somewhere)
+  last = handles.insert(1, somewhere)
   expect last.index == 0 and handles.remove(last) is not none
-  expect handles.insert(1, _ => somewhere)?.index == 1 and handles.get(last) is none
+  expect handles.insert(1, somewhere).index == 1 and handles.get(last) is none
+}
+
+test "a retired entry still counts against the capacity" {
+  var handles = HandleTable {
+    entries: [Entry { generation: last_generation - 2, group: GroupId(0), slot: 0, size: 0 }],
+    vacant: [0],
+    capacity: 1,
+  }
+
+  expect handles.next_index() == 0
+  _ = handles.remove(handles.insert(1, somewhere))
+  expect handles.next_index() is none
 }

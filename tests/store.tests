@@ -69,5 +69,6 @@ test "an empty store has nothing to compact" {
 
 test "failures say what went wrong" {
   expect "{PutError.too_large(5000)}" == "a blob of 5000 bytes is larger than a page of 4096"
+  expect "{PutError.out_of_handles}" == "the store has no handles left"
   expect "{BufferTooSmall { needed: 4 }}" == "the blob needs a buffer of 4 bytes"
 }

@@ -1,0 +1,16 @@
+// A real store has 2^32 - 1 handles, which no test could use up.
+test "a store that's out of handles refuses a blob, and changes nothing" {
+  var store = Store { pool: Pool.new(8), handles: HandleTable.new(2) }
+  gull = store.put("gull")
+  tern = store.put("tern")
+  expect store.put([u8(1); 2100]) fails :out_of_handles
+  expect store.put([u8(1); 4097]) fails :too_large(4097)
+  expect store.pages() == 1 and store.blob_count == 2 and store.stored_bytes == 8
+  expect store.get(gull) == "gull".bytes and store.get(tern) == "tern".bytes
+
+  // Removing a blob makes room for exactly one more.
+  expect store.remove(gull)
+  skua = store.put("skua")
+  expect store.get(skua) == "skua".bytes and store.get(gull) is none
+  expect store.put("") fails :out_of_handles
+}
