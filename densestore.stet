@@ -5,6 +5,7 @@
 
 pub module
 
+import ./compaction
 import ./handles { HandleTable }
 import ./layout
 import ./pool { Pool }
@@ -114,7 +115,7 @@ pub fn Store.compact(edit self) -> ignorable Size {
   claim @pages() <= (old self).pages()
   claim result == (old self).pages() - @pages()
 
-  @pool.compact((owner, place) => @handles.relocate(owner, place))
+  compaction.compact(edit @pool, edit @handles)
 }
 
 // Returns how many pages `compact` would release now, without moving anything.

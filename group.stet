@@ -86,6 +86,7 @@ pub fn Group.vacate(edit self, slot: u16) {
 pub fn Group.owner(self, slot: u16) -> u32? {
   proved require slot < @layout.slots
   claim result == @content(slot)?.owner
+  claim @used_from(slot) == @used_from(slot + 1) + Int(result is not none)
 
   if @slots[slot] is :taken(owner) { owner } else { none }
 }
@@ -189,6 +190,11 @@ pub spec fn Group.content(self, slot: Int) -> Content? {
 }
 
 pub spec fn Group.bytes(self, slot: Int) -> [u8] { bytes_in(@pages, @slot_start(slot), @slot_size) }
+
+// How many slots are taken, from this one on.
+pub spec fn Group.used_from(self, slot: Int) -> Int {
+  @slots[slot.clamp(0, @slots.size)..].count(each => each is :taken(_))
+}
 
 pub spec fn Group.differs_only_in(self, slot: Int, before: Group) -> Bool {
   @layout == before.layout

@@ -1,8 +1,9 @@
 // Maps each handle to where its blob is now, so that a blob can move while its handle stays the
 // same.
 
+import ./group { Content }
 import ./layout { BlobSize, page_size }
-import ./pool { Place }
+import ./pool { Place, Pool }
 import ./ranking { GroupId }
 
 // An entry that reaches this generation is never used again, since starting over would revive its
@@ -161,5 +162,20 @@ pub spec fn HandleTable.only_moved_since(self, was: HandleTable) -> Bool {
     and @live_bytes() == was.live_bytes()
     and every index: u32 {
       @generation(index) == was.generation(index) and @live(index)?.size == was.live(index)?.size
+    }
+}
+
+// What's in the slot that a live entry points to.
+pub spec fn HandleTable.content(self, index: u32, pool: Pool) -> Content? {
+  pool.content((try @live(index)).place())
+}
+
+// Whether each live entry points to a slot that it owns, and each taken slot has such an entry.
+pub spec fn HandleTable.matches(self, pool: Pool) -> Bool {
+  (every index: u32 {
+    @live(index) is none or @content(index, pool)?.owner == index
+  })
+    and every place: Place {
+      if pool.content(place) is some(content) { @live(content.owner)?.place() == place }
     }
 }

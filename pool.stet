@@ -114,43 +114,66 @@ pub fn Pool.free(edit self, place: Place) {
 
 // Returns how many pages a compaction would release now.
 pub fn Pool.reclaimable_pages(self) -> Size {
+  claim result == @spare_pages(@rankings.size)
+
   var pages: Size = 0
   for class, ranking in @rankings {
+    invariant pages == @spare_pages(class) and pages <= class * (1 << 35)
+
     pages += ranking.spare_groups() * @classes.layouts[class].pages
   }
 
   pages
 }
 
-// Empties the sparsest groups into the fullest, and returns how many pages that released. It calls
-// `on_move` with the owner and the new place of each blob that it moves.
-pub fn Pool.compact(edit self, on_move: fn(u32, Place)) -> Size {
-  claim result == old @pages - @pages
+// Takes out a class's sparsest group. Its pages are released when the result is dropped.
+pub fn Pool.remove_sparsest(edit self, class: Size) -> Group {
+  spec was = old self
 
-  var released: Size = 0
-  for class in 0..@rankings.size {
-    for _ in 0..@rankings[class].spare_groups() {
-      source = @remove_sparsest(class)
-      @move_blobs(class, source, on_move)
-      released += source.page_count()
+  proved require class < @rankings.size and @rankings[class].order.size > 0
+  claim was.rankings[class].order.last() is some(gone)
+    and was.group_at(gone) == result
+    and every id: GroupId {
+      @group_at(id) == if id == gone { none } else { was.group_at(id) }
     }
-  }
 
-  released
+  claim @blob_count() == was.blob_count() - result.used
+  claim @pages == was.pages - result.layout.pages
+  claim result.layout == @classes.layouts[class] and @only_changed_class(class, was)
+  claim @rankings[class].order == was.rankings[class].order[..was.rankings[class].order.size - 1]
+  claim @rankings[class].counts.sum() == was.rankings[class].counts.sum() - result.used
+
+  id = @rankings[class].remove_sparsest()
+  group = @groups[Int(id)].take() else panic("a released group's id isn't kept")
+  @pages -= group.page_count()
+  @vacant_ids.push(id)
+  group
 }
 
-// Copies the blobs of a spare group into the other groups of its class.
-fn Pool.move_blobs(edit self, class: Size, source: Group, on_move: fn(u32, Place)) {
-  for i in 0..@classes.layouts[class].slots {
-    slot = u16(i)
-    owner = source.owner(slot) else continue
-    group = @rankings[class].fullest_with_room()
-      else panic("the other groups have room for a spare one's blobs")
+// Copies a slot of a group that's been taken out into the fullest one of its class that has room.
+pub fn Pool.adopt(edit self, class: Size, source: Group, slot: u16, owner: u32) -> Place {
+  spec was = old self
 
-    place = @occupy(class, group, owner)
-    @group(group).copy_slot(place.slot, source, slot)
-    on_move(owner, place)
+  proved require class < @rankings.size and source.layout == @classes.layouts[class]
+  proved require source.content(slot)?.owner == owner
+  proved require @rankings[class].counts.sum() < @rankings[class].order.size * source.layout.slots
+  claim was.content(result) is none and @differs_only_in(result, was)
+  claim @content(result) == source.content(slot)
+  claim was.none_with_room_is_fuller(result.group, source.layout)
+  claim every id: GroupId {
+    @used(id) == was.used(id) or (was.used(id) is some(used) and @used(id) == used + 1)
   }
+
+  claim @blob_count() == was.blob_count() + 1 and @only_changed_class(class, was)
+  claim @rankings[class].order == was.rankings[class].order
+  claim @rankings[class].counts.sum() == was.rankings[class].counts.sum() + 1
+
+  group = @rankings[class].fullest_with_room()
+    else panic("the other groups have room for a spare one's blobs")
+
+  place = @occupy(class, group, owner)
+  @group(group).copy_slot(place.slot, source, slot)
+  place
 }
 
 fn Pool.group(self, id: GroupId) -> edit Group {
@@ -172,7 +195,9 @@ fn Pool.occupy(edit self, class: Size, id: GroupId, owner: u32) -> Place {
     @used(other) == if other == id { (was.used(id) else 0) + 1 } else { was.used(other) }
   }
 
-  claim @blob_count() == was.blob_count() + 1
+  claim @blob_count() == was.blob_count() + 1 and @only_changed_class(class, was)
+  claim @rankings[class].order == was.rankings[class].order
+  claim @rankings[class].counts.sum() == was.rankings[class].counts.sum() + 1
 
   edit group = @group(id)
   slot = group.occupy(owner)
@@ -213,27 +238,6 @@ fn Pool.add_group(edit self, class: Size) -> GroupId {
   id
 }
 
-// Takes out a class's sparsest group. Its pages are released when the result is dropped.
-fn Pool.remove_sparsest(edit self, class: Size) -> Group {
-  spec was = old self
-
-  proved require class < @rankings.size and @rankings[class].order.size > 0
-  claim was.rankings[class].order.last() is some(gone)
-    and was.group_at(gone) == result
-    and every id: GroupId {
-      @group_at(id) == if id == gone { none } else { was.group_at(id) }
-    }
-
-  claim @blob_count() == was.blob_count() - result.used
-  claim @pages == was.pages - result.layout.pages
-
-  id = @rankings[class].remove_sparsest()
-  group = @groups[Int(id)].take() else panic("a released group's id isn't kept")
-  @pages -= group.page_count()
-  @vacant_ids.push(id)
-  group
-}
-
 // The claims are written in terms of these definitions, which look at the groups themselves and not
 // at the rankings.
 
@@ -263,6 +267,45 @@ pub spec fn Pool.has_room(self, layout: Layout) -> Bool {
 pub spec fn Pool.none_with_room_is_fuller(self, chosen: GroupId, layout: Layout) -> Bool {
   every id: GroupId {
     if @has_room_in(id, layout) { (@used(id) else 0) <= (@used(chosen) else 0) }
+  }
+}
+
+// How many groups of this layout there are, beyond the fewest that their blobs fit in.
+pub spec fn Pool.spare_groups(self, layout: Layout) -> Int {
+  groups_with(@groups, layout) - blobs_with(@groups, layout).ceil_div(layout.slots)
+}
+
+// The pages of the spare groups, in the first so many classes.
+pub spec fn Pool.spare_pages(self, classes: Int) -> Int {
+  @classes.layouts[..classes.clamp(0, @classes.layouts.size)].sum(
+    layout => @spare_groups(layout) * layout.pages
+  )
+}
+
+pub spec fn Pool.is_compact(self) -> Bool {
+  every id: GroupId {
+    if @group_at(id) is some(group) { @spare_groups(group.layout) == 0 }
+  }
+}
+
+// Whether no group that has been released was fuller than one of its layout that's been kept.
+pub spec fn Pool.kept_the_fullest(self, was: Pool) -> Bool {
+  every gone: GroupId {
+    every kept: GroupId {
+      if @group_at(gone) is none
+          and @group_at(kept) is not none
+          and was.group_at(gone) is some(a)
+          and was.group_at(kept) is some(b)
+          and a.layout == b.layout {
+        a.used <= b.used
+      }
+    }
+  }
+}
+
+pub spec fn Pool.only_changed_class(self, class: Int, was: Pool) -> Bool {
+  identical(@classes, was.classes) and every other, ranking in was.rankings {
+    other == class or identical(@rankings.get(other), some(ranking))
   }
 }
 

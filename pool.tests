@@ -1,3 +1,5 @@
+import ./compaction { compact }
+import ./handles { Handle, HandleTable }
 import ./layout { layout_for }
 
 // Four of these fit in a group of three pages.
@@ -51,18 +53,36 @@ test "every size is stored in a group of its own layout" {
   expect pool.groups.size == 1  // Each group took the id of the one before.
 }
 
+unique type Filled { pool: Pool, handles: HandleTable, kept: List<Handle> }
+
+// Stores blobs of which four fit in a group of three pages, and then removes some of them.
+fn Filled.new(count: Size, removed: [Int]) -> Filled {
+  var pool = Pool.new(8), handles = HandleTable.new(), kept = List<Handle>()
+  all = List.filled_by(count, owner => handles.insert(3072, pool.store([u8(7); 3072], u32(owner))))
+  for i, handle in all {
+    if not removed.has(i) {
+      kept.push(handle)
+    } else if handles.remove(handle) is some(entry) {
+      pool.free(entry.place())
+    }
+  }
+
+  Filled { pool, handles, kept }
+}
+
+fn Filled.places(self) -> List<Place> { @kept.filter_map(handle => @handles.get(handle)?.place()) }
+
 test "compaction empties the sparsest group into the fullest ones that have room" {
-  var pool = Pool.new(8), moves = List<(u32, GroupId)>()
-  places = pool.fill(12)
-  for i in [0, 1, 4, 8, 9, 10] { pool.free(places[i]) }
-  expect pool.compact((owner, place) => moves.push((owner, place.group))) == 3
-  expect moves == [(u32(11), places[4].group)]
-  expect pool.pages == 6 and pool.pages_really_held() == 6
+  var filled = Filled.new(12, [0, 1, 4, 8, 9, 10])
+  places = filled.places()
+  expect places.map(place => Int(place.group)) == [0, 0, 1, 1, 1, 2]
+  expect compact(edit filled.pool, edit filled.handles) == 3
+  expect filled.pool.pages == 6 and filled.pool.pages_really_held() == 6
+  expect filled.places() == places[..5] + [Place { group: GroupId(1), slot: 0 }]
 }
 
 test "compaction moves nothing unless that releases a group" {
-  var pool = Pool.new(8), moves = 0
-  places = pool.fill(8)
-  for i in [0, 1, 4] { pool.free(places[i]) }
-  expect pool.compact((_, _) => { moves += 1 }) == 0 and moves == 0
+  var filled = Filled.new(8, [0, 1, 4])
+  places = filled.places()
+  expect compact(edit filled.pool, edit filled.handles) == 0 and filled.places() == places
 }

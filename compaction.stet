@@ -1,0 +1,115 @@
+// Empties the sparsest groups into the fullest, and tells the handles where their blobs have gone.
+
+import ./handles { HandleTable }
+import ./pool { Place, Pool }
+import ./ranking { GroupId }
+
+// Returns how many pages it released.
+pub fn compact(edit pool: Pool, edit handles: HandleTable) -> Size {
+  spec was = old pool
+
+  proved require handles.matches(pool) and pool.has_no_empty_group()
+  claim keeps_blobs(pool, handles, was, old handles)
+  claim result == was.pages - pool.pages and result == was.spare_pages(was.rankings.size)
+  claim pool.is_compact() and pool.kept_the_fullest(was)
+
+  var released: Size = 0
+  for class in 0..pool.rankings.size {
+    invariant keeps_blobs(pool, handles, was, old handles)
+    invariant released == was.pages - pool.pages and released == was.spare_pages(class)
+    invariant every other, ranking in pool.rankings {
+      if other < class {
+        ranking.spare_groups() == 0 and ranking.order.is_prefix_of(was.rankings[other].order)
+      } else {
+        identical(ranking, was.rankings[other])
+      }
+    }
+
+    released += compact_class(edit pool, edit handles, class)
+  }
+
+  released
+}
+
+fn compact_class(edit pool: Pool, edit handles: HandleTable, class: Size) -> Size {
+  spec was = old pool
+
+  proved require handles.matches(pool) and pool.has_no_empty_group() and class < pool.rankings.size
+  claim keeps_blobs(pool, handles, was, old handles) and pool.only_changed_class(class, was)
+  claim result == was.pages - pool.pages
+  claim result == was.rankings[class].spare_groups() * was.classes.layouts[class].pages
+  claim pool.rankings[class].spare_groups() == 0
+  claim pool.rankings[class].order.is_prefix_of(was.rankings[class].order)
+
+  var released: Size = 0
+  for done in 0..pool.rankings[class].spare_groups() {
+    invariant keeps_blobs(pool, handles, was, old handles) and pool.only_changed_class(class, was)
+    invariant released == was.pages - pool.pages
+    invariant released == done * was.classes.layouts[class].pages
+    invariant pool.rankings[class].spare_groups() == was.rankings[class].spare_groups() - done
+    invariant pool.rankings[class].order.is_prefix_of(was.rankings[class].order)
+
+    released += empty_sparsest(edit pool, edit handles, class)
+  }
+
+  released
+}
+
+// Moves the blobs of a class's sparsest group into its others, and releases that group's pages.
+fn empty_sparsest(edit pool: Pool, edit handles: HandleTable, class: Size) -> Size {
+  spec was = old pool
+
+  proved require handles.matches(pool) and pool.has_no_empty_group() and class < pool.rankings.size
+  proved require pool.rankings[class].spare_groups() > 0
+  claim keeps_blobs(pool, handles, was, old handles) and pool.only_changed_class(class, was)
+  claim result == was.pages - pool.pages and result == was.classes.layouts[class].pages
+  claim pool.rankings[class].spare_groups() == was.rankings[class].spare_groups() - 1
+  claim pool.rankings[class].order.is_prefix_of(was.rankings[class].order)
+
+  spec kept = was.rankings[class].order.size - 1
+  spec gone = was.rankings[class].order[kept]
+  prove was.rankings[class].counts.sum() <= kept * was.classes.layouts[class].slots
+  source = pool.remove_sparsest(class)
+  for next in 0..pool.classes.layouts[class].slots {
+    invariant handles.only_moved_since(old handles) and pool.only_changed_class(class, was)
+    invariant pool.has_no_empty_group() and pool.used(gone) is none
+    invariant pool.rankings[class].order == was.rankings[class].order[..kept]
+
+    // The blobs that are still to move are missing from the pool's counts.
+    invariant pool.blob_count() + source.used_from(next) == was.blob_count()
+    invariant pool.rankings[class].counts.sum() + source.used_from(next)
+      == was.rankings[class].counts.sum()
+
+    // Their handles still point to the source, and every other points to its blob in the pool.
+    invariant every owner: u32 {
+      if (old handles).live(owner) is some(entry) {
+        if entry.place().group == gone and entry.place().slot >= next {
+          handles.live(owner)?.place() == entry.place()
+        } else {
+          handles.content(owner, pool) == was.content(entry.place())
+        }
+      }
+    }
+
+    invariant every place: Place {
+      if pool.content(place) is some(content) { handles.live(content.owner)?.place() == place }
+    }
+
+    slot = u16(next)
+    owner = source.owner(slot) else continue
+    prove was.content(Place { group: gone, slot }) == source.content(slot)
+    handles.relocate(owner, pool.adopt(class, source, slot, owner))
+  }
+
+  source.page_count()
+}
+
+// Whether each handle still leads to the same bytes, in a slot of the same layout.
+pub spec fn keeps_blobs(pool: Pool, handles: HandleTable, was: Pool, had: HandleTable) -> Bool {
+  handles.matches(pool)
+    and handles.only_moved_since(had)
+    and (every owner: u32 { handles.content(owner, pool) == had.content(owner, was) })
+    and pool.has_no_empty_group()
+    and pool.blob_count() == was.blob_count()
+    and identical(pool.classes, was.classes)
+}
