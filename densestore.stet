@@ -9,6 +9,7 @@ import ./compaction
 import ./handles { HandleTable }
 import ./layout
 import ./pool { Pool }
+import ./ranking { GroupId }
 
 // The size of a page, and of the largest blob.
 pub const page_size = layout.page_size
@@ -27,6 +28,29 @@ pub unique type Store {
   pub readonly blob_count: Size = 0,
   pub readonly stored_bytes: Size = 0,  // The sum of the blobs' sizes.
 }
+  // Each handle has a slot to itself, no slot is taken without a handle, and no group is empty.
+  claim @handles.matches(@pool) and @pool.has_no_empty_group()
+
+  // Each blob is in a group of the layout that wastes least for its size.
+  claim every owner: u32 {
+    if @handles.live(owner) is some(entry) {
+      entry.size <= page_size and @handles.content(owner, @pool)?.layout == @layout_of(entry.size)
+    }
+  }
+
+  claim @blob_count == @handles.live_count() and @blob_count == @pool.blob_count()
+  claim @stored_bytes == @handles.live_bytes()
+
+  // No call brings a removed blob's handle back to life, or changes the store's limits.
+  claim every pub method {
+    @max_group_pages() == (old self).max_group_pages()
+      and @handles.capacity == old @handles.capacity
+      and every handle: Handle {
+        if (old self).has_issued(handle) {
+          @has_issued(handle) and ((old self).blob(handle) is not none or @blob(handle) is none)
+        }
+      }
+  }
 
 pub type PutError = too_large(Size) | out_of_handles
 
@@ -47,12 +71,20 @@ BufferTooSmall is Shown {
 
 // Returns the shape of the groups that a store keeps blobs of this size in.
 pub fn layout_for(size: BlobSize, max_group_pages: GroupLength = layout.longest_group) -> Layout {
+  claim result == layout.layout_for(size, max_group_pages)
+
   layout.layout_for(size, max_group_pages)
 }
 
 // Makes an empty store. Longer groups pack a large store more tightly, but each size in use keeps
 // at least one whole group, so a store of a few megabytes is smaller with shorter ones.
 pub fn Store.new(max_group_pages: GroupLength = layout.longest_group) -> Store {
+  claim result.pages() == 0 and result.blob_count == 0 and result.stored_bytes == 0
+  claim result.max_group_pages() == max_group_pages and result.handles.capacity == (1 << 32) - 1
+  claim every handle: Handle {
+    result.blob(handle) is none and not result.has_issued(handle)
+  }
+
   Store { pool: Pool.new(max_group_pages), handles: HandleTable.new() }
 }
 
@@ -61,8 +93,30 @@ pub fn Store.pages(self) -> Size { @pool.pages }
 
 // Stores a copy of a blob, and returns a handle that this store has never returned before.
 pub fn Store.put(edit self, blob: [u8]) -> Handle fails PutError {
+  spec was = old self
+
   claim if succeeds { @get(result) is some(stored) and stored == blob }
-  claim fails == (blob.size > page_size or (old self).handles.is_used_up())
+  claim if succeeds {
+    @blob(result) == some(blob) and @differs_only_in(result, was)
+  }
+
+  claim if succeeds { @has_issued(result) and not was.has_issued(result) }
+  claim if succeeds {
+    @blob_count == was.blob_count + 1 and @stored_bytes == was.stored_bytes + blob.size
+  }
+
+  // It goes into the fullest group that has room, and pages are only taken if there's none.
+  claim if succeeds {
+    shape = was.layout_of(blob.size)
+    @group_of(result) is some(group)
+      and was.pool.none_with_room_is_fuller(group, shape)
+      and @pages() == was.pages() + if was.pool.has_room(shape) { 0 } else { shape.pages }
+  }
+
+  claim fails == (blob.size > page_size or was.handles.is_used_up())
+  claim if blob.size > page_size { fails :too_large(size) and size == blob.size }
+  claim if fails { identical(self, was) }
+  claim if fails :too_large(_) { blob.size > page_size }
 
   if blob.size > page_size { fail :too_large(blob.size) }
   owner = @handles.next_index() else fail :out_of_handles
@@ -75,6 +129,8 @@ pub fn Store.put(edit self, blob: [u8]) -> Handle fails PutError {
 
 // Returns a copy of a blob, or none if it has been removed.
 pub fn Store.get(self, handle: Handle) -> List<u8>? {
+  claim result == @blob(handle)
+
   entry = try @handles.get(handle)
   var blob = List.filled(entry.size, u8(0))
   @pool.read(entry.place(), edit blob)
@@ -88,6 +144,15 @@ pub fn Store.read_into(self, handle: Handle, edit buffer: [u8]) -> Size? fails B
     @get(handle) is some(blob) and buffer[..size] == blob
   }
 
+  claim match @blob(handle) {
+    none => succeeds and result is none and buffer == old buffer
+    some(blob) if buffer.size < blob.size =>
+      fails BufferTooSmall { needed } and needed == blob.size and buffer == old buffer
+    some(blob) => succeeds and result == blob.size and buffer == blob + (old buffer)[blob.size..]
+  }
+
+  claim never allocates
+
   entry = try @handles.get(handle)
   if buffer.size < entry.size { fail BufferTooSmall { needed: entry.size } }
   @pool.read(entry.place(), edit buffer[..entry.size])
@@ -95,12 +160,26 @@ pub fn Store.read_into(self, handle: Handle, edit buffer: [u8]) -> Size? fails B
 }
 
 // Returns a blob's size, or none if it has been removed.
-pub fn Store.size_of(self, handle: Handle) -> Size? { (try @handles.get(handle)).size }
+pub fn Store.size_of(self, handle: Handle) -> Size? {
+  claim result == @blob(handle)?.size
+
+  (try @handles.get(handle)).size
+}
 
 // Removes a blob, or returns false if it had already been removed.
 pub fn Store.remove(edit self, handle: Handle) -> Bool {
-  claim result == ((old self).size_of(handle) is not none)
-  claim @size_of(handle) is none
+  spec was = old self
+
+  claim result == (was.blob(handle) is not none)
+  claim @blob(handle) is none and @differs_only_in(handle, was)
+  claim @pages() <= was.pages()
+  claim if was.blob(handle) is some(blob) {
+    was.has_issued(handle)
+      and @blob_count == was.blob_count - 1
+      and @stored_bytes == was.stored_bytes - blob.size
+  } else {
+    identical(self, was)
+  }
 
   entry = @handles.remove(handle) else return false
   @pool.free(entry.place())
@@ -114,9 +193,36 @@ pub fn Store.remove(edit self, handle: Handle) -> Bool {
 pub fn Store.compact(edit self) -> ignorable Size {
   claim @pages() <= (old self).pages()
   claim result == (old self).pages() - @pages()
+  claim result == (old self).reclaimable_pages()
+  claim every handle: Handle { @blob(handle) == (old self).blob(handle) }
+  claim @pool.is_compact() and @pool.kept_the_fullest(old @pool)
 
   compaction.compact(edit @pool, edit @handles)
 }
 
 // Returns how many pages `compact` would release now, without moving anything.
 pub fn Store.reclaimable_pages(self) -> Size { @pool.reclaimable_pages() }
+
+// The claims are written in terms of these definitions, which are never compiled.
+
+// The bytes that a handle leads to, as they lie in the store's pages.
+pub spec fn Store.blob(self, handle: Handle) -> List<u8>? {
+  entry = try @handles.get(handle)
+  (try @pool.content(entry.place())).bytes.first_items(entry.size)
+}
+
+// Whether the store has returned this handle, even if its blob has been removed since.
+pub spec fn Store.has_issued(self, handle: Handle) -> Bool { @handles.has_issued(handle) }
+
+// Whether every other handle leads to just what it did.
+pub spec fn Store.differs_only_in(self, handle: Handle, was: Store) -> Bool {
+  every other: Handle { other == handle or @blob(other) == was.blob(other) }
+}
+
+spec fn Store.max_group_pages(self) -> GroupLength { @pool.classes.max_group_pages }
+
+spec fn Store.layout_of(self, size: BlobSize) -> Layout {
+  layout.layout_for(size, @max_group_pages())
+}
+
+spec fn Store.group_of(self, handle: Handle) -> GroupId? { @handles.get(handle)?.place().group }
