@@ -5,6 +5,9 @@
 
 pub module
 
+// The callers are kernels, where a panic stops everything.
+must not panic
+
 import ./compaction
 import ./handles { HandleTable }
 import ./layout

@@ -64,7 +64,7 @@ pub fn Group.occupy(edit self, owner: u32) -> u16 {
   claim @used == old @used + 1 and @differs_only_in(result, old self)
 
   slot = @first_free
-  :free(next) = @slots[slot] else panic("the free list has only free slots")
+  :free(next) = @slots[slot] else never
   @slots[slot] = :taken(owner)
   @first_free = next
   @free_list = proof_only(@free_list[1..])
@@ -160,14 +160,18 @@ fn Group.write_at(edit self, start: Size, bytes: [u8]) {
   claim @changed_only(old self, start, bytes.size)
 
   span = span_at(start, bytes.size)
-  @page(span.page)[span.offset..span.offset + span.head].copy_from(bytes[..span.head])
+  edit first = @pages[span.page] else never
+  first.value[span.offset..span.offset + span.head].copy_from(bytes[..span.head])
   if span.tail > 0 {
-    @page(span.page + 1)[..span.tail].copy_from(bytes[span.head..])
+    edit second = @pages[span.page + 1] else never
+    second.value[..span.tail].copy_from(bytes[span.head..])
   }
 }
 
-fn Group.page(self, index: Size) -> edit [u8; page_size] {
-  edit page = @pages[index] else panic("every slot lies within its group's pages")
+fn Group.page(self, index: Size) -> [u8] {
+  proved require index < @layout.pages
+
+  page = @pages[index] else never
   page.value
 }
 

@@ -80,9 +80,10 @@ pub fn Pool.store(edit self, blob: [u8], owner: u32) -> Place {
   claim was.none_with_room_is_fuller(result.group, layout)
 
   class = @classes.class_for(blob.size)
-  group = @rankings[class].fullest_with_room() else { @add_group(class) }
-  place = @occupy(class, group, owner)
-  @group(group).write(place.slot, blob)
+  id = @rankings[class].fullest_with_room() else { @add_group(class) }
+  place = @occupy(class, id, owner)
+  edit group = @groups[Int(id)] else never
+  group.write(place.slot, blob)
   place
 }
 
@@ -91,7 +92,8 @@ pub fn Pool.read(self, place: Place, edit buffer: [u8]) {
   proved require @content(place) is some(content) and buffer.size <= content.bytes.size
   claim @content(place) is some(content) and buffer == content.bytes[..buffer.size]
 
-  @group(place.group).read(place.slot, edit buffer)
+  group = @groups[Int(place.group)] else never
+  group.read(place.slot, edit buffer)
 }
 
 // Frees a slot, and releases its group's pages if no other slot there is taken.
@@ -104,7 +106,7 @@ pub fn Pool.free(edit self, place: Place) {
   claim was.group_at(place.group) is some(from)
     and @pages == was.pages - if from.used == 1 { from.layout.pages } else { 0 }
 
-  edit group = @group(place.group)
+  edit group = @groups[Int(place.group)] else never
   group.vacate(place.slot)
   used = group.used
   class = @classes.class_for(group.slot_size)
@@ -144,7 +146,7 @@ pub fn Pool.remove_sparsest(edit self, class: Size) -> Group {
   claim @rankings[class].counts.sum() == was.rankings[class].counts.sum() - result.used
 
   id = @rankings[class].remove_sparsest()
-  group = @groups[Int(id)].take() else panic("a released group's id isn't kept")
+  group = @groups[Int(id)].take() else never
   @pages -= group.page_count()
   @vacant_ids.push(id)
   group
@@ -168,16 +170,11 @@ pub fn Pool.adopt(edit self, class: Size, source: Group, slot: u16, owner: u32) 
   claim @rankings[class].order == was.rankings[class].order
   claim @rankings[class].counts.sum() == was.rankings[class].counts.sum() + 1
 
-  group = @rankings[class].fullest_with_room()
-    else panic("the other groups have room for a spare one's blobs")
-
-  place = @occupy(class, group, owner)
-  @group(group).copy_slot(place.slot, source, slot)
+  id = @rankings[class].fullest_with_room() else never
+  place = @occupy(class, id, owner)
+  edit group = @groups[Int(id)] else never
+  group.copy_slot(place.slot, source, slot)
   place
-}
-
-fn Pool.group(self, id: GroupId) -> edit Group {
-  @groups[Int(id)] else panic("a released group's id isn't kept")
 }
 
 // Takes a slot in a group, which has to be the fullest in its class that has room.
@@ -199,7 +196,7 @@ fn Pool.occupy(edit self, class: Size, id: GroupId, owner: u32) -> Place {
   claim @rankings[class].order == was.rankings[class].order
   claim @rankings[class].counts.sum() == was.rankings[class].counts.sum() + 1
 
-  edit group = @group(id)
+  edit group = @groups[Int(id)] else never
   slot = group.occupy(owner)
   used = group.used
   @rankings[class].promote(used)

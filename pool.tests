@@ -46,7 +46,8 @@ test "every size is stored in a group of its own layout" {
   for size in 0..=page_size {
     place = pool.store(zeros[..size], 0)
     layout = layout_for(size, max_pages)
-    expect pool.pages == layout.pages and pool.group(place.group).slot_size == layout.slot_size
+    expect pool.pages == layout.pages
+    expect pool.groups[Int(place.group)] is some(group) and group.slot_size == layout.slot_size
     pool.free(place)
   }
 

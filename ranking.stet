@@ -122,7 +122,7 @@ pub fn Ranking.remove_sparsest(edit self) -> GroupId {
   }
 
   @counts = proof_only(@counts[..@order.size - 1])
-  @order.pop() else panic("there's a group to remove")
+  @order.pop() else never
 }
 
 // How many slots each group has.
