@@ -12,6 +12,7 @@ pub fn compact(edit pool: Pool, edit handles: HandleTable) -> Size {
   claim keeps_blobs(pool, handles, was, old handles)
   claim result == was.pages - pool.pages and result == was.spare_pages(was.rankings.size)
   claim pool.is_compact() and pool.kept_the_fullest(was)
+  claim pool.spare_pages(pool.rankings.size) == 0
 
   var released: Size = 0
   for class in 0..pool.rankings.size {
@@ -26,6 +27,10 @@ pub fn compact(edit pool: Pool, edit handles: HandleTable) -> Size {
     }
 
     released += compact_class(edit pool, edit handles, class)
+  }
+
+  prove every class, layout in pool.classes.layouts {
+    pool.rankings[class].spare_groups() == 0 and pool.spare_groups(layout) == 0
   }
 
   released

@@ -9,6 +9,7 @@ pub module
 must not panic
 
 import ./compaction
+import ./group
 import ./handles { HandleTable }
 import ./layout
 import ./pool { Pool }
@@ -92,7 +93,15 @@ pub fn Store.new(max_group_pages: GroupLength = layout.longest_group) -> Store {
 }
 
 // Returns how many pages the store holds.
-pub fn Store.pages(self) -> Size { @pool.pages }
+pub fn Store.pages(self) -> Size {
+  // No page is leaked: an empty store holds none, and there's never more than a group for each
+  // blob.
+  claim (result == 0) == (@blob_count == 0)
+  claim result <= @blob_count * layout.longest_group
+
+  proof pool.pages_need_blobs(@pool)
+  @pool.pages
+}
 
 // Stores a copy of a blob, and returns a handle that this store has never returned before.
 pub fn Store.put(edit self, blob: [u8]) -> Handle fails PutError {
@@ -118,8 +127,8 @@ pub fn Store.put(edit self, blob: [u8]) -> Handle fails PutError {
 
   claim fails == (blob.size > page_size or was.handles.is_used_up())
   claim if blob.size > page_size { fails :too_large(size) and size == blob.size }
-  claim if fails { identical(self, was) }
   claim if fails :too_large(_) { blob.size > page_size }
+  claim if fails { identical(self, was) }
 
   if blob.size > page_size { fail :too_large(blob.size) }
   owner = @handles.next_index() else fail :out_of_handles
@@ -199,6 +208,8 @@ pub fn Store.compact(edit self) -> ignorable Size {
   claim result == (old self).reclaimable_pages()
   claim every handle: Handle { @blob(handle) == (old self).blob(handle) }
   claim @pool.is_compact() and @pool.kept_the_fullest(old @pool)
+  claim @reclaimable_pages() == 0
+  claim never uses group.Group.new
 
   compaction.compact(edit @pool, edit @handles)
 }

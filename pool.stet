@@ -2,7 +2,7 @@
 
 import ./classes { SizeClasses }
 import ./group { Content, Group }
-import ./layout { GroupLength, Layout, layout_for, page_size }
+import ./layout { GroupLength, Layout, layout_for, longest_group, most_slots, page_size }
 import ./ranking { GroupId, Positions, Ranking }
 
 pub data Place { group: GroupId, slot: u16 }
@@ -316,4 +316,13 @@ spec fn groups_with(groups: [Group?], layout: Layout) -> Int {
 
 spec fn blobs_with(groups: [Group?], layout: Layout) -> Int {
   groups.sum(held => if held is some(group) and group.layout == layout { group.used } else { 0 })
+}
+
+pub proof fn pages_need_blobs(pool: Pool) {
+  require pool.has_no_empty_group()
+
+  claim pool.pages <= pool.blob_count() * longest_group
+  claim pool.blob_count() <= pool.pages * most_slots
+
+  prove every id, group in pool.groups { pool.used(GroupId(u32(id))) != 0 and group?.used != 0 }
 }

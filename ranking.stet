@@ -41,9 +41,9 @@ pub fn Ranking.new(slots: SlotCount) -> Ranking {
 
 pub fn Ranking.fullest_with_room(self) -> GroupId? {
   claim result == @order.get(@full_groups())
-  claim every i, count in @counts { (i < @full_groups()) == (count == @slots()) }
   claim result is not none or @counts.sum() == @order.size * @slots()
 
+  prove every i, count in @counts { (i < @full_groups()) == (count == @slots()) }
   proof if @full_groups() == @order.size { sum_bounds(@counts, count => count, @slots(), @slots()) }
   @order.get(@fuller_than[@fuller_than.size - 1])
 }
