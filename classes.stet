@@ -23,7 +23,6 @@ pub fn SizeClasses.new(max_group_pages: GroupLength) -> SizeClasses {
 
   var layouts = List<Layout>(), by_steps = List<u8>()
   for steps in 0..most_classes + 1 {
-    invariant by_steps.size == steps and layouts.size <= max(steps - 1, min(steps, 1))
     invariant steps == 0 or (layouts.size > 0 and by_steps[steps - 1] == layouts.size - 1)
     invariant every done, class in by_steps {
       class < layouts.size and layouts[class] == layout_at(done, max_group_pages)
@@ -39,7 +38,6 @@ pub fn SizeClasses.new(max_group_pages: GroupLength) -> SizeClasses {
 
     layout = layout_for(steps * size_step, max_group_pages)
     proof next_step(steps, max_group_pages)
-    prove layout == layout_at(steps, max_group_pages)
     if layouts.last() != layout { layouts.push(layout) }
     by_steps.push(u8(layouts.size - 1))
   }
@@ -68,8 +66,6 @@ spec fn layout_at(steps: Int, max_pages: GroupLength) -> Layout {
 
 proof fn rounding_keeps_layout(size: BlobSize, max_pages: GroupLength) {
   claim layout_at(steps_in(size), max_pages) == layout_for(size, max_pages)
-
-  layout.layout_is_shared(size, steps_in(size) * size_step, max_pages)
 }
 
 // A class goes on for as long as the sizes fit its slots.

@@ -48,11 +48,7 @@ fn compact_class(edit pool: Pool, edit handles: HandleTable, class: Size) -> Siz
 
   var released: Size = 0
   for done in 0..pool.rankings[class].spare_groups() {
-    invariant keeps_blobs(pool, handles, was, old handles) and pool.only_changed_class(class, was)
-    invariant released == was.pages - pool.pages
-    invariant released == done * was.classes.layouts[class].pages
     invariant pool.rankings[class].spare_groups() == was.rankings[class].spare_groups() - done
-    invariant pool.rankings[class].order.is_prefix_of(was.rankings[class].order)
 
     released += empty_sparsest(edit pool, edit handles, class)
   }
@@ -73,6 +69,8 @@ fn empty_sparsest(edit pool: Pool, edit handles: HandleTable, class: Size) -> Si
 
   spec kept = was.rankings[class].order.size - 1
   spec gone = was.rankings[class].order[kept]
+
+  // The other groups have room for all of the class's blobs.
   prove was.rankings[class].counts.sum() <= kept * was.classes.layouts[class].slots
   source = pool.remove_sparsest(class)
   for next in 0..pool.classes.layouts[class].slots {

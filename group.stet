@@ -103,7 +103,6 @@ pub fn Group.write(edit self, slot: u16, blob: [u8]) {
   claim @used == old @used and @differs_only_in(slot, old self)
 
   spec before = self
-  proof slot_is_inside(self, slot)
   @write_at(@start_of(slot), blob)
   proof other_slots_are_kept(before, self, slot, blob.size)
 }
@@ -116,7 +115,6 @@ pub fn Group.read(self, slot: u16, edit buffer: [u8]) {
   claim every i in 0..buffer.size { @byte_at(@slot_start(slot) + i) == buffer[i] }
   claim buffer == @bytes(slot)[..buffer.size]
 
-  proof slot_is_inside(self, slot)
   span = span_at(@start_of(slot), buffer.size)
   buffer[..span.head].copy_from(@page(span.page)[span.offset..span.offset + span.head])
   if span.tail > 0 {
@@ -244,10 +242,4 @@ proof fn other_slots_are_kept(before: Group, after: Group, slot: u16, size: Int)
   require size <= after.slot_size and after.changed_only(before, after.slot_start(slot), size)
 
   claim after.differs_only_in(slot, before)
-
-  prove every other: u16 { other == slot or after.bytes(other) == before.bytes(other) } by {
-    prove other == slot
-      or after.slot_start(other) + after.slot_size <= after.slot_start(slot)
-      or after.slot_start(slot) + after.slot_size <= after.slot_start(other)
-  }
 }

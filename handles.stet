@@ -49,8 +49,6 @@ pub fn HandleTable.next_index(self) -> u32? {
   claim (result is none) == @is_used_up()
   claim if result is some(index) { @live(index) is none and @live_count() < @capacity }
 
-  proof count_range(@entries, entry => entry.is_vacant())
-  proof count_range(@entries, entry => not entry.is_live())
   @vacant.last() else {
     if @entries.size < @capacity { u32(@entries.size) } else { none }
   }

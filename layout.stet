@@ -92,12 +92,10 @@ pub proof fn layout_is_shared(size: BlobSize, larger: BlobSize, max_pages: Group
   a = layout_for(size, max_pages)
   b = layout_for(larger, max_pages)
   prove rounded(size) <= rounded(larger) <= a.slot_size
-  prove a.slots * rounded(larger) <= a.pages * page_size
   prove a.pages * page_size / rounded(larger) == a.slots
   prove b.pages * page_size / rounded(size) >= b.slots
   has_most_slots(a.pages, b.pages, rounded(size), max_pages)
   has_most_slots(b.pages, a.pages, rounded(larger), max_pages)
-  prove (b.pages * page_size / rounded(size)) * a.pages >= b.slots * a.pages
   prove a.pages == b.pages
 }
 
@@ -109,5 +107,5 @@ proof fn has_most_slots(best: GroupLength, other: GroupLength, size: SlotSize, m
 
   claim lead >= 0 and (lead > 0 or best <= other)
 
-  prove saving(best, other, size) == lead * size by { unfold saving(best, other, size) }
+  prove saving(best, other, size) == lead * size
 }

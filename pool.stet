@@ -323,6 +323,4 @@ pub proof fn pages_need_blobs(pool: Pool) {
 
   claim pool.pages <= pool.blob_count() * longest_group
   claim pool.blob_count() <= pool.pages * most_slots
-
-  prove every id, group in pool.groups { pool.used(GroupId(u32(id))) != 0 and group?.used != 0 }
 }

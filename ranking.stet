@@ -65,8 +65,6 @@ pub fn Ranking.promote(edit self, used: u16) {
   proved require @counts.get(at) is some(count) and used == count + 1
   claim @counts == (old @counts).with_item_at(at, used) and @slots() == (old self).slots()
 
-  prove @counts[at] < @slots()
-  prove @fuller_than[used - 1] == at
   @fuller_than[used - 1] += 1
   @counts = proof_only(@counts.with_item_at(at, used))
 }
@@ -93,8 +91,6 @@ pub fn Ranking.demote(edit self, group: GroupId, used: u16, edit positions: Posi
 pub fn Ranking.spare_groups(self) -> Size {
   claim result == @order.size - @counts.sum().ceil_div(@slots())
 
-  proof sum_bounds(@counts, count => count, 0, @slots())
-
   // A group with n blobs is counted in n of the entries.
   blobs = @fuller_than.sum(groups => Int(groups))
   @order.size - blobs.ceil_div(@fuller_than.size)
@@ -108,13 +104,11 @@ pub fn Ranking.remove_sparsest(edit self) -> GroupId {
 
   spec before = @fuller_than
   spec fewest = @counts[@order.size - 1]
+
+  // The tiers that end at the last group are the ones that count its blobs.
   prove every n, edge in before { (edge == @order.size) == (n < fewest) }
   for done, edit edge in @fuller_than {
     invariant done <= fewest and @fuller_than.size == before.size
-    invariant every n, was in before {
-      @fuller_than[n] == if n < done { was - 1 } else { was }
-    }
-
     invariant @fuller_than.sum(groups => Int(groups)) == @counts.sum() - done
 
     if edge < @order.size { break }
