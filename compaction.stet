@@ -20,7 +20,7 @@ pub fn compact(edit pool: Pool, edit handles: HandleTable) -> Size {
     invariant released == was.pages - pool.pages and released == was.spare_pages(class)
     invariant every other, ranking in pool.rankings {
       if other < class {
-        ranking.spare_groups() == 0 and ranking.order.is_prefix_of(was.rankings[other].order)
+        ranking.surplus() == 0 and ranking.order.is_prefix_of(was.rankings[other].order)
       } else {
         identical(ranking, was.rankings[other])
       }
@@ -30,7 +30,7 @@ pub fn compact(edit pool: Pool, edit handles: HandleTable) -> Size {
   }
 
   prove every class, layout in pool.classes.layouts {
-    pool.rankings[class].spare_groups() == 0 and pool.spare_groups(layout) == 0
+    pool.rankings[class].surplus() == 0 and pool.spare_groups(layout) == 0
   }
 
   released
@@ -42,13 +42,20 @@ fn compact_class(edit pool: Pool, edit handles: HandleTable, class: Size) -> Siz
   proved require handles.matches(pool) and pool.has_no_empty_group() and class < pool.rankings.size
   claim keeps_blobs(pool, handles, was, old handles) and pool.only_changed_class(class, was)
   claim result == was.pages - pool.pages
-  claim result == was.rankings[class].spare_groups() * was.classes.layouts[class].pages
-  claim pool.rankings[class].spare_groups() == 0
+  claim result == was.rankings[class].surplus() * was.classes.layouts[class].pages
+  claim pool.rankings[class].surplus() == 0
   claim pool.rankings[class].order.is_prefix_of(was.rankings[class].order)
 
   var released: Size = 0
   for done in 0..pool.rankings[class].spare_groups() {
-    invariant pool.rankings[class].spare_groups() == was.rankings[class].spare_groups() - done
+    // Each pass releases one group, and keeps all that the claims above say.
+    invariant released == was.pages - pool.pages
+      and released == done * was.classes.layouts[class].pages
+      and keeps_blobs(pool, handles, was, old handles)
+      and pool.only_changed_class(class, was)
+      and pool.rankings[class].order.is_prefix_of(was.rankings[class].order)
+
+    invariant pool.rankings[class].surplus() == was.rankings[class].surplus() - done
 
     released += empty_sparsest(edit pool, edit handles, class)
   }
@@ -61,10 +68,10 @@ fn empty_sparsest(edit pool: Pool, edit handles: HandleTable, class: Size) -> Si
   spec was = old pool
 
   proved require handles.matches(pool) and pool.has_no_empty_group() and class < pool.rankings.size
-  proved require pool.rankings[class].spare_groups() > 0
+  proved require pool.rankings[class].surplus() > 0
   claim keeps_blobs(pool, handles, was, old handles) and pool.only_changed_class(class, was)
   claim result == was.pages - pool.pages and result == was.classes.layouts[class].pages
-  claim pool.rankings[class].spare_groups() == was.rankings[class].spare_groups() - 1
+  claim pool.rankings[class].surplus() == was.rankings[class].surplus() - 1
   claim pool.rankings[class].order.is_prefix_of(was.rankings[class].order)
 
   spec kept = was.rankings[class].order.size - 1
@@ -85,17 +92,17 @@ fn empty_sparsest(edit pool: Pool, edit handles: HandleTable, class: Size) -> Si
 
     // Their handles still point to the source, and every other points to its blob in the pool.
     invariant every owner: u32 {
-      if (old handles).live(owner) is some(entry) {
-        if entry.place().group == gone and entry.place().slot >= next {
-          handles.live(owner)?.place() == entry.place()
+      if (old handles).place_of(owner) is some(from) {
+        if from.group == gone and from.slot >= next {
+          handles.place_of(owner) == from
         } else {
-          handles.content(owner, pool) == was.content(entry.place())
+          handles.content(owner, pool) == was.content(from)
         }
       }
     }
 
     invariant every place: Place {
-      if pool.content(place) is some(content) { handles.live(content.owner)?.place() == place }
+      if pool.content(place) is some(content) { handles.place_of(content.owner) == place }
     }
 
     slot = u16(next)

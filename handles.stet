@@ -46,7 +46,7 @@ pub fn HandleTable.new(capacity: u32 = most_entries) -> HandleTable {
 
 // Returns the index of the entry that `insert` will use, or none if they're all used up.
 pub fn HandleTable.next_index(self) -> u32? {
-  claim (result is none) == @is_used_up()
+  claim result == @first_vacant() and (result is none) == @is_used_up()
   claim if result is some(index) { @live(index) is none and @live_count() < @capacity }
 
   @vacant.last() else {
@@ -57,8 +57,8 @@ pub fn HandleTable.next_index(self) -> u32? {
 pub fn HandleTable.insert(edit self, size: BlobSize, place: Place) -> Handle {
   spec was = old self
 
-  proved require @next_index() is not none
-  claim was.next_index() == result.owner() and @differs_only_in(result.owner(), was)
+  proved require not @is_used_up()
+  claim was.first_vacant() == result.owner() and @differs_only_in(result.owner(), was)
   claim @has_issued(result) and not was.has_issued(result)
   claim @get(result) is some(entry) and entry.size == size and entry.place() == place
   claim @live_count() == was.live_count() + 1 and @live_bytes() == was.live_bytes() + size
@@ -101,7 +101,7 @@ pub fn HandleTable.remove(edit self, handle: Handle) -> Entry? {
 // Records that the blob of the entry at this index has moved.
 pub fn HandleTable.relocate(edit self, index: u32, place: Place) {
   proved require @live(index) is not none
-  claim @live(index)?.place() == place and @differs_only_in(index, old self)
+  claim @place_of(index) == place and @differs_only_in(index, old self)
   claim @only_moved_since(old self)
 
   edit entry = @entries[index]
@@ -126,6 +126,12 @@ pub spec fn HandleTable.live(self, index: u32) -> Entry? {
 
 pub spec fn HandleTable.generation(self, index: u32) -> Int {
   @entries.get(index)?.generation else 0
+}
+
+pub spec fn HandleTable.first_vacant(self) -> u32? {
+  @vacant.last() else {
+    if @entries.size < @capacity { u32(@entries.size) } else { none }
+  }
 }
 
 pub spec fn HandleTable.live_count(self) -> Int { @entries.count(entry => entry.is_live()) }
@@ -163,9 +169,15 @@ pub spec fn HandleTable.only_moved_since(self, was: HandleTable) -> Bool {
     }
 }
 
+// If this called Entry.place, a program that says `must not panic` couldn't rely on `matches`.
+pub spec fn HandleTable.place_of(self, index: u32) -> Place? {
+  entry = try @live(index)
+  Place { group: entry.group, slot: entry.slot }
+}
+
 // What's in the slot that a live entry points to.
 pub spec fn HandleTable.content(self, index: u32, pool: Pool) -> Content? {
-  pool.content((try @live(index)).place())
+  pool.content(try @place_of(index))
 }
 
 // Whether each live entry points to a slot that it owns, and each taken slot has such an entry.
@@ -174,6 +186,6 @@ pub spec fn HandleTable.matches(self, pool: Pool) -> Bool {
     @live(index) is none or @content(index, pool)?.owner == index
   })
     and every place: Place {
-      if pool.content(place) is some(content) { @live(content.owner)?.place() == place }
+      if pool.content(place) is some(content) { @place_of(content.owner) == place }
     }
 }

@@ -181,7 +181,7 @@ pub fn Pool.adopt(edit self, class: Size, source: Group, slot: u16, owner: u32) 
 fn Pool.occupy(edit self, class: Size, id: GroupId, owner: u32) -> Place {
   spec was = old self
 
-  proved require class < @rankings.size and @rankings[class].fullest_with_room() == id
+  proved require class < @rankings.size and @rankings[class].next_to_fill() == id
   claim result.group == id and result.slot < @classes.layouts[class].slots
   claim was.content(result) is none and @differs_only_in(result, was)
   claim @content(result) is some(content)
@@ -206,9 +206,9 @@ fn Pool.occupy(edit self, class: Size, id: GroupId, owner: u32) -> Place {
 fn Pool.add_group(edit self, class: Size) -> GroupId {
   spec was = old self
 
-  proved require class < @rankings.size and @rankings[class].fullest_with_room() is none
+  proved require class < @rankings.size and @rankings[class].next_to_fill() is none
   proved require @has_no_empty_group() and @blob_count() < u32.max_value()
-  claim @rankings[class].fullest_with_room() == result and was.used(result) is none
+  claim @rankings[class].next_to_fill() == result and was.used(result) is none
   claim every id: GroupId {
     @used(id) == if id == result { 0 } else { was.used(id) }
   }

@@ -13,7 +13,7 @@ pub fn read_back_later(edit store: Store, blob: [u8], calls: [Call]) -> List<u8>
   for call in calls {
     invariant store.blob(handle) == some(blob)
 
-    if call is :remove(other) and other == handle { continue }
+    if call == :remove(handle) { continue }
     _ = make(edit store, call)
   }
 
@@ -36,6 +36,12 @@ pub fn is_ever_revived(edit store: Store, handle: Handle, calls: [Call]) -> Bool
 
 // Returns the new handle, if the call stored a blob.
 fn make(edit store: Store, call: Call) -> Handle? {
+  claim every handle: Handle {
+    if (old store).blob(handle) is not none and call != :remove(handle) {
+      store.blob(handle) == (old store).blob(handle)
+    }
+  }
+
   match call {
     :put(blob) => return store.put(blob) catch _ { return none }
     :remove(handle) => _ = store.remove(handle)

@@ -40,7 +40,7 @@ pub fn Ranking.new(slots: SlotCount) -> Ranking {
 }
 
 pub fn Ranking.fullest_with_room(self) -> GroupId? {
-  claim result == @order.get(@full_groups())
+  claim result == @next_to_fill()
   claim result is not none or @counts.sum() == @order.size * @slots()
 
   prove every i, count in @counts { (i < @full_groups()) == (count == @slots()) }
@@ -89,7 +89,7 @@ pub fn Ranking.demote(edit self, group: GroupId, used: u16, edit positions: Posi
 
 // Returns how many groups wouldn't be needed if the blobs were packed as tightly as they can be.
 pub fn Ranking.spare_groups(self) -> Size {
-  claim result == @order.size - @counts.sum().ceil_div(@slots())
+  claim result == @surplus()
 
   // A group with n blobs is counted in n of the entries.
   blobs = @fuller_than.sum(groups => Int(groups))
@@ -123,3 +123,10 @@ pub fn Ranking.remove_sparsest(edit self) -> GroupId {
 pub spec fn Ranking.slots(self) -> Int { @fuller_than.size }
 
 pub spec fn Ranking.full_groups(self) -> Int { @fuller_than.last() else 0 }
+
+// Claims use these two in place of fullest_with_room and spare_groups. If a `proved require` called
+// ordinary code, a program that says `must not panic` couldn't rely on them.
+
+pub spec fn Ranking.next_to_fill(self) -> GroupId? { @order.get(@full_groups()) }
+
+pub spec fn Ranking.surplus(self) -> Int { @order.size - @counts.sum().ceil_div(max(@slots(), 1)) }
