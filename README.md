@@ -55,16 +55,27 @@ Those blobs fill 98% of the pages. After half are removed at random they fill 53
 - A released page goes back to the program's heap, which decides when to return it to the system.
 
 ## What's proved
-These hold for every call that returns. That no call panics is only tested, and indexes and sums are checked at run time.
-- `layout_for` picks a permitted group length, and no other wastes a smaller fraction for the rounded size. Its slots are large enough, and as many as fit. That the store uses that layout is only tested, on every size.
-- `put` refuses a blob only for the two reasons above. Straight after it, `get` returns the same bytes, and any bytes that `read_into` returns are the ones that `get` would.
-- Writing or copying a slot puts each byte in its place, even across a page boundary, and changes no other byte in the group.
-- Straight after `remove`, the handle finds nothing.
-- `pages()` is the number of pages in the store's groups. `compact` never increases it, and returns exactly how much it fell.
+These hold for every store, after any calls. The claims are in densestore.stet, and those about whole histories are in proved.stet.
+- **Every blob returns byte for byte** until it's removed, even if it's split between two pages. `put` and `remove` leave every other blob as it was, and `compact` leaves them all.
+- **A removed handle never reads or removes anything again,** and `put` never returns the same handle twice.
+- **`read_into`** returns none just if the blob is gone, and fails just if the buffer is too small. Otherwise it returns the blob's size and copies its bytes. It changes nothing else in the buffer, and never allocates. `get` and `size_of` agree with it.
+- **`put`** fails only if the blob is larger than a page, or if each of the 2^32 - 1 entries in the table of handles has a blob or has been retired. A call that fails changes nothing, and nor does removing a blob that's gone.
+- **Each blob is in a group of the length that wastes least** for its rounded size, or the shortest of several that do. That's the layout which `layout_for` returns, and it has as many slots as fit.
+- **A new blob goes into the fullest group** of its layout that has room. `put` takes pages only if there's none, and then takes one group's. No empty group is ever kept.
+- **`compact` leaves each layout with as few groups as its blobs fit in.** It makes no new group, and releases none that was fuller than one it keeps of the same layout. Each blob that it moves goes into the fullest group that has room.
+- **`compact` never increases `pages()`,** and returns exactly how much it fell, which is what `reclaimable_pages` said.
+- **The counts are right.** `pages()` is the number of pages in the store's groups, and `blob_count` and `stored_bytes` are the number and total size of its blobs.
+- **No call panics.** A program that says `must not panic` can use the package. Many indexes and sums are still tested at run time, but none of those tests can fail.
+
+The proofs stop here:
+- They don't cover running out of memory. Pages and tables come from the program's heap, and `Store.new`, `put`, `get`, `remove` and `compact` may all allocate. The last two only do so to grow a list of free ids.
+- A size or a group length that's out of range is a bug in the caller. If its compiler can't rule that out, it's checked at run time where it's passed to `layout_for` or `Store.new`, and panics there.
+- They don't tie a handle to its store. One from another store can't cause a panic, but it may read or remove a blob.
 
 ## What's only tested
-These are tested against plain models, on generated steps and long random runs. test/scale.sh also checks the contents and density of a store of 262,144 blobs.
-- A blob keeps its bytes through later calls, including compaction, and a removed handle never finds anything again.
-- Groups stay sorted by fullness, new blobs go into the fullest that has room, and compaction empties the sparsest.
-- Pages are taken only when a size has no free slot, and are released with a group's last blob.
-- Compaction leaves each size with as few groups as its blobs fit in, and `reclaimable_pages` predicts its result.
+- That the store packs real sizes tightly. test/scale.sh checks the contents and density of a store of 262,144 blobs.
+- That a page is 4,096 bytes, sizes are rounded to 16, and groups have up to 8 pages by default. The claims share those constants with the code.
+- That compaction leaves the blobs of the groups that it keeps in their slots.
+- The wording of the failures.
+
+The tests also run a store beside plain models, on generated steps and long random runs. They reach the failure for running out of handles with a smaller table. slow/no_panics.sh proves a program that adds the package and says `must not panic`. The times above are only measured.
