@@ -1,5 +1,6 @@
 import densestore { BufferTooSmall, Handle, PutError, Store, layout_for, page_size }
 import random
+import sim
 
 test "blobs of every size come back byte for byte" {
   var store = Store.new(each(1, 4, 8)), rng = random.new(1)
@@ -60,6 +61,28 @@ test "compaction releases the pages of sparse groups, and keeps every handle" {
   expect store.compact() == 24 and store.pages() == 8
   for i in 0..60 by 4 { expect store.get(handles[i]) == blobs[i] }
   expect store.compact() == 0 and store.pages() == 8
+}
+
+// A kernel makes these two calls when it's short of memory, so they can't ask it for more.
+test "removing blobs needs no memory" {
+  var store = Store.new()
+  handles = List.filled_by(600, _ => store.put([u8(1); 2100]))
+  allocated = sim.bytes_allocated(() => {
+    for handle in handles { _ = store.remove(handle) }
+  })
+
+  expect allocated == 0 and store.pages() == 0
+}
+
+test "compaction needs no memory" {
+  var store = Store.new()
+  handles = List.filled_by(600, _ => store.put([u8(1); 2100]))
+  for i, handle in handles {
+    if i % 4 != 0 { expect store.remove(handle) }
+  }
+
+  expect store.pages() == 320
+  expect sim.bytes_allocated(() => { store.compact() }) == 0 and store.pages() == 80
 }
 
 test "an empty store has nothing to compact" {
