@@ -5,7 +5,8 @@
 
 pub module
 
-// The callers are kernels, where a panic stops everything.
+// The callers are kernels, where a panic stops everything. This doesn't cover running out of
+// memory, so each call that has no need to allocate also claims that it never does.
 must not panic
 
 import ./compaction
@@ -76,6 +77,7 @@ BufferTooSmall is Shown {
 // Returns the shape of the groups that a store keeps blobs of this size in.
 pub fn layout_for(size: BlobSize, max_group_pages: GroupLength = layout.longest_group) -> Layout {
   claim result == layout.layout_for(size, max_group_pages)
+  claim never allocates
 
   layout.layout_for(size, max_group_pages)
 }
@@ -98,6 +100,7 @@ pub fn Store.pages(self) -> Size {
   // blob.
   claim (result == 0) == (@blob_count == 0)
   claim result <= @blob_count * layout.longest_group
+  claim never allocates
 
   proof pool.pages_need_blobs(@pool)
   @pool.pages
@@ -174,6 +177,7 @@ pub fn Store.read_into(self, handle: Handle, edit buffer: [u8]) -> Size? fails B
 // Returns a blob's size, or none if it has been removed.
 pub fn Store.size_of(self, handle: Handle) -> Size? {
   claim result == @blob(handle)?.size
+  claim never allocates
 
   (try @handles.get(handle)).size
 }
@@ -193,6 +197,8 @@ pub fn Store.remove(edit self, handle: Handle) -> Bool {
     identical(self, was)
   }
 
+  claim never allocates
+
   entry = @handles.remove(handle) else return false
   @pool.free(entry.place())
   @blob_count -= 1
@@ -210,12 +216,17 @@ pub fn Store.compact(edit self) -> ignorable Size {
   claim @pool.is_compact() and @pool.kept_the_fullest(old @pool)
   claim @reclaimable_pages() == 0
   claim never uses group.Group.new
+  claim never allocates
 
   compaction.compact(edit @pool, edit @handles)
 }
 
 // Returns how many pages `compact` would release now, without moving anything.
-pub fn Store.reclaimable_pages(self) -> Size { @pool.reclaimable_pages() }
+pub fn Store.reclaimable_pages(self) -> Size {
+  claim never allocates
+
+  @pool.reclaimable_pages()
+}
 
 // The claims are written in terms of these definitions, which are never compiled.
 
