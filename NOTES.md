@@ -14,6 +14,7 @@
 5. The store holds no page that it can do without: it takes pages only when a size has no free slot, releases a group as soon as it's empty, and after a compaction each size has as few groups as its blobs fit in.
 6. A new blob goes into the fullest group that has room, and compaction moves blobs from the sparsest groups into the fullest.
 7. No call panics, since I may be a kernel.
+8. I can read into my own buffer, remove and compact when I have no memory left.
 
 ## Other rules
 - If two group lengths waste the same fraction, the shorter is used.

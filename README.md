@@ -66,9 +66,10 @@ These hold for every store, after any calls. The claims are in densestore.stet, 
 - **`compact` never increases `pages()`,** and returns exactly how much it fell, which is what `reclaimable_pages` said.
 - **The counts are right.** `pages()` is the number of pages in the store's groups, and `blob_count` and `stored_bytes` are the number and total size of its blobs.
 - **No call panics.** A program that says `must not panic` can use the package. Many indexes and sums are still tested at run time, but none of those tests can fail.
+- **Only `Store.new`, `put` and `get` allocate.** So a program that has no memory left can still call `read_into`, `remove` and `compact`.
 
 The proofs stop here:
-- They don't cover running out of memory. Pages and tables come from the program's heap, and `Store.new`, `put`, `get`, `remove` and `compact` may all allocate. The last two only do so to grow a list of free ids.
+- They don't cover running out of memory. Pages and tables come from the program's heap, and if `Store.new`, `put` or `get` finds it full, the program stops.
 - A size or a group length that's out of range is a bug in the caller. If its compiler can't rule that out, it's checked at run time where it's passed to `layout_for` or `Store.new`, and panics there.
 - They don't tie a handle to its store. One from another store can't cause a panic, but it may read or remove a blob.
 

@@ -13,6 +13,9 @@ const last_generation: u32 = 0xffff_fffe
 // The last u32 is left out, so that a count of blobs or groups fits in one too.
 pub const most_entries: u32 = 0xffff_ffff
 
+// Ends the list of vacant entries. No entry has this index.
+const no_entry = most_entries
+
 // Refers to a blob. Nothing ties it to one store, so use it only with the store that it came from.
 pub type Handle { index: u32, generation: u32 }
   claim @generation % 2 == 1
@@ -21,11 +24,22 @@ pub Handle is Equal
 
 // The generation goes up on each insert and each removal, so it's odd while the entry is in use. A
 // Place's fields are spelled out because its padding would make this 16 bytes and not 12.
-pub type Entry { generation: u32, group: GroupId, slot: u16, pub readonly size: u16 }
+pub type Entry {
+  generation: u32,
+  link: u32,  // The blob's group, or the next vacant entry if this one is vacant.
+  slot: u16,
+  pub readonly size: u16,
+}
 
-pub fn Entry.place(self) -> Place { Place { group: @group, slot: @slot } }
+pub fn Entry.place(self) -> Place { Place { group: GroupId(@link), slot: @slot } }
 
-pub type HandleTable { entries: List<Entry>, vacant: List<u32>, pub readonly capacity: u32 }
+// The vacant entries are linked through themselves, so that a removal needs no memory.
+pub type HandleTable {
+  entries: List<Entry> = [],
+  last_vacated: u32 = no_entry,
+  vacant: ProofOnly<List<u32>> = proof_only([]),  // In the order that they were vacated.
+  pub readonly capacity: u32,
+}
   claim @entries.size <= @capacity
   claim every entry in @entries {
     entry.generation <= last_generation and entry.size <= page_size
@@ -36,12 +50,18 @@ pub type HandleTable { entries: List<Entry>, vacant: List<u32>, pub readonly cap
   claim @vacant.all_distinct(index => index)
   claim @vacant.size == @entries.count(entry => entry.is_vacant())
 
+  // The links go back through that list.
+  claim @last_vacated == (@vacant.last() else no_entry)
+  claim every i, index in @vacant {
+    @entries.get(index)?.link == (@vacant.get(i - 1) else no_entry)
+  }
+
 // Only tests pass a smaller capacity, so that they can reach it.
 pub fn HandleTable.new(capacity: u32 = most_entries) -> HandleTable {
   claim result.capacity == capacity and result.live_count() == 0 and result.live_bytes() == 0
   claim every index: u32 { result.generation(index) == 0 }
 
-  HandleTable { entries: [], vacant: [], capacity }
+  HandleTable { capacity }
 }
 
 // Returns the index of the entry that `insert` will use, or none if they're all used up.
@@ -49,9 +69,8 @@ pub fn HandleTable.next_index(self) -> u32? {
   claim result == @first_vacant() and (result is none) == @is_used_up()
   claim if result is some(index) { @live(index) is none and @live_count() < @capacity }
 
-  @vacant.last() else {
-    if @entries.size < @capacity { u32(@entries.size) } else { none }
-  }
+  if @last_vacated != no_entry { return @last_vacated }
+  if @entries.size < @capacity { u32(@entries.size) } else { none }
 }
 
 pub fn HandleTable.insert(edit self, size: BlobSize, place: Place) -> Handle {
@@ -63,13 +82,17 @@ pub fn HandleTable.insert(edit self, size: BlobSize, place: Place) -> Handle {
   claim @get(result) is some(entry) and entry.size == size and entry.place() == place
   claim @live_count() == was.live_count() + 1 and @live_bytes() == was.live_bytes() + size
 
-  index = @vacant.pop() else {
-    @entries.push(Entry { generation: 0, group: GroupId(0), slot: 0, size: 0 })
-    u32(@entries.size - 1)
+  var index = @last_vacated
+  if index == no_entry {
+    index = u32(@entries.size)
+    @entries.push(Entry { generation: 0, link: no_entry, slot: 0, size: 0 })
+  } else {
+    @last_vacated = @entries[index].link
+    @vacant = proof_only(@vacant[..@vacant.size - 1])
   }
 
   generation = @entries[index].generation + 1
-  @entries[index] = Entry { generation, group: place.group, slot: place.slot, size: u16(size) }
+  @entries[index] = Entry { generation, link: u32(place.group), slot: place.slot, size: u16(size) }
   Handle { index, generation }
 }
 
@@ -94,7 +117,12 @@ pub fn HandleTable.remove(edit self, handle: Handle) -> Entry? {
 
   entry = try @get(handle)
   @entries[handle.index].generation += 1
-  if entry.generation + 1 < last_generation { @vacant.push(handle.index) }
+  if entry.generation + 1 < last_generation {
+    @entries[handle.index].link = @last_vacated
+    @last_vacated = handle.index
+    @vacant = proof_only(@vacant + [handle.index])
+  }
+
   entry
 }
 
@@ -105,7 +133,7 @@ pub fn HandleTable.relocate(edit self, index: u32, place: Place) {
   claim @only_moved_since(old self)
 
   edit entry = @entries[index]
-  entry.group = place.group
+  entry.link = u32(place.group)
   entry.slot = place.slot
 }
 
@@ -172,7 +200,7 @@ pub spec fn HandleTable.only_moved_since(self, was: HandleTable) -> Bool {
 // If this called Entry.place, a program that says `must not panic` couldn't rely on `matches`.
 pub spec fn HandleTable.place_of(self, index: u32) -> Place? {
   entry = try @live(index)
-  Place { group: entry.group, slot: entry.slot }
+  Place { group: GroupId(entry.link), slot: entry.slot }
 }
 
 // What's in the slot that a live entry points to.

@@ -9,8 +9,9 @@ test "a steady turnover of blobs needs no more entries" {
 // No generated test would get this far, so it starts just short of the limit.
 test "an entry is retired before its generation can wrap around" {
   var handles = HandleTable {
-    entries: [Entry { generation: last_generation - 2, group: GroupId(0), slot: 0, size: 0 }],
-    vacant: [0],
+    entries: [Entry { generation: last_generation - 2, link: no_entry, slot: 0, size: 0 }],
+    last_vacated: 0,
+    vacant: proof_only([0]),
     capacity: most_entries,
   }
 
@@ -21,8 +22,9 @@ test "an entry is retired before its generation can wrap around" {
 
 test "a retired entry still counts against the capacity" {
   var handles = HandleTable {
-    entries: [Entry { generation: last_generation - 2, group: GroupId(0), slot: 0, size: 0 }],
-    vacant: [0],
+    entries: [Entry { generation: last_generation - 2, link: no_entry, slot: 0, size: 0 }],
+    last_vacated: 0,
+    vacant: proof_only([0]),
     capacity: 1,
   }
 

@@ -7,21 +7,31 @@ import ./ranking { GroupId, Positions, Ranking }
 
 pub data Place { group: GroupId, slot: u16 }
 
+// The ids that have no group are linked through their cells, so that releasing one needs no memory.
+type Cell = held(Group) | vacant(GroupId?)
+
 pub type Pool {
   pub readonly classes: SizeClasses,
   pub readonly rankings: List<Ranking>,  // The groups of each class.
-  groups: List<Group?>,
-  vacant_ids: List<GroupId> = [],
+  groups: List<Cell>,
+  last_vacated: GroupId? = none,
+  vacant_ids: ProofOnly<List<GroupId>> = proof_only([]),  // In the order that they were vacated.
   positions: Positions = [],
   pub readonly pages: Size = 0,
 }
-  claim @pages == @groups.sum(group => group?.page_count() else 0)
-  claim every id in @vacant_ids { Int(id) < @groups.size and @groups[Int(id)] is none }
+  claim @pages == @groups.sum(cell => cell.group()?.page_count() else 0)
+
+  // The links go back through every vacant id, and through none twice.
+  claim @last_vacated == @vacant_ids.last()
+  claim every i, id in @vacant_ids {
+    @groups.get(Int(id)) is some(:vacant(next)) and next == @vacant_ids.get(i - 1)
+  }
+
   claim every i in 0..@vacant_ids.size {
     every j in 0..i { @vacant_ids[i] != @vacant_ids[j] }
   }
 
-  claim @vacant_ids.size == @groups.count(group => group is none)
+  claim @vacant_ids.size == @groups.count(cell => cell is :vacant(_))
   claim @groups.size <= u32.max_value()
 
   // Each ranking has the groups of its layout and no others, and knows how full they are.
@@ -35,15 +45,15 @@ pub type Pool {
 
   claim every class, ranking in @rankings {
     every at, id in ranking.order {
-      @groups.get(Int(id)) is some(some(group))
+      @groups.get(Int(id)) is some(:held(group))
         and group.layout == @classes.layouts[class]
         and group.used == ranking.counts[at]
         and @positions.get(Int(id)) == at
     }
   }
 
-  claim every id, held in @groups {
-    if held is some(group) {
+  claim every id, cell in @groups {
+    if cell is :held(group) {
       @rankings.get(@classes.class_of(group.slot_size)) is some(ranking)
         and @positions.get(id) is some(at)
         and ranking.order.get(at) is some(ranked)
@@ -82,7 +92,7 @@ pub fn Pool.store(edit self, blob: [u8], owner: u32) -> Place {
   class = @classes.class_for(blob.size)
   id = @rankings[class].fullest_with_room() else { @add_group(class) }
   place = @occupy(class, id, owner)
-  edit group = @groups[Int(id)] else never
+  :held(group) = edit @groups[Int(id)] else never
   group.write(place.slot, blob)
   place
 }
@@ -92,7 +102,7 @@ pub fn Pool.read(self, place: Place, edit buffer: [u8]) {
   proved require @content(place) is some(content) and buffer.size <= content.bytes.size
   claim @content(place) is some(content) and buffer == content.bytes[..buffer.size]
 
-  group = @groups[Int(place.group)] else never
+  :held(group) = @groups[Int(place.group)] else never
   group.read(place.slot, edit buffer)
 }
 
@@ -106,7 +116,7 @@ pub fn Pool.free(edit self, place: Place) {
   claim was.group_at(place.group) is some(from)
     and @pages == was.pages - if from.used == 1 { from.layout.pages } else { 0 }
 
-  edit group = @groups[Int(place.group)] else never
+  :held(group) = edit @groups[Int(place.group)] else never
   group.vacate(place.slot)
   used = group.used
   class = @classes.class_for(group.slot_size)
@@ -146,9 +156,10 @@ pub fn Pool.remove_sparsest(edit self, class: Size) -> Group {
   claim @rankings[class].counts.sum() == was.rankings[class].counts.sum() - result.used
 
   id = @rankings[class].remove_sparsest()
-  group = @groups[Int(id)].take() else never
+  :held(group) = replace(edit @groups[Int(id)], :vacant(@last_vacated)) else never
   @pages -= group.page_count()
-  @vacant_ids.push(id)
+  @last_vacated = id
+  @vacant_ids = proof_only(@vacant_ids + [id])
   group
 }
 
@@ -172,7 +183,7 @@ pub fn Pool.adopt(edit self, class: Size, source: Group, slot: u16, owner: u32) 
 
   id = @rankings[class].fullest_with_room() else never
   place = @occupy(class, id, owner)
-  edit group = @groups[Int(id)] else never
+  :held(group) = edit @groups[Int(id)] else never
   group.copy_slot(place.slot, source, slot)
   place
 }
@@ -196,7 +207,7 @@ fn Pool.occupy(edit self, class: Size, id: GroupId, owner: u32) -> Place {
   claim @rankings[class].order == was.rankings[class].order
   claim @rankings[class].counts.sum() == was.rankings[class].counts.sum() + 1
 
-  edit group = @groups[Int(id)] else never
+  :held(group) = edit @groups[Int(id)] else never
   slot = group.occupy(owner)
   used = group.used
   @rankings[class].promote(used)
@@ -219,17 +230,20 @@ fn Pool.add_group(edit self, class: Size) -> GroupId {
 
   // A new id is only needed if each of the others has a blob, so there are no more ids than blobs.
   prove if @vacant_ids.size == 0 { @groups.size <= @blob_count() } by {
-    count_range(@groups, group => group is none)
-    sum_bounds(@groups, group => group?.used else 0, 1, 0xffff)
-  }
-
-  id = @vacant_ids.pop() else {
-    @groups.push(none)
-    GroupId(u32(@groups.size - 1))
+    count_range(@groups, cell => cell is :vacant(_))
+    sum_bounds(@groups, cell => cell.group()?.used else 0, 1, 0xffff)
   }
 
   layout = @classes.layouts[class]
-  @groups[Int(id)] = Group.new(layout)
+  id = @last_vacated else GroupId(u32(@groups.size))
+  if @last_vacated is none {
+    @groups.push(:held(Group.new(layout)))
+  } else {
+    :vacant(next) = replace(edit @groups[Int(id)], :held(Group.new(layout))) else never
+    @last_vacated = next
+    @vacant_ids = proof_only(@vacant_ids[..@vacant_ids.size - 1])
+  }
+
   @pages += layout.pages
   @rankings[class].add_empty(id, edit @positions)
   id
@@ -238,7 +252,11 @@ fn Pool.add_group(edit self, class: Size) -> GroupId {
 // The claims are written in terms of these definitions, which look at the groups themselves and not
 // at the rankings.
 
-pub spec fn Pool.group_at(self, id: GroupId) -> Group? { try @groups.get(Int(id)) }
+spec fn Cell.group(self) -> Group? {
+  if self is :held(group) { group } else { none }
+}
+
+pub spec fn Pool.group_at(self, id: GroupId) -> Group? { (try @groups.get(Int(id))).group() }
 
 pub spec fn Pool.used(self, id: GroupId) -> Int? { @group_at(id)?.used }
 
@@ -250,7 +268,7 @@ pub spec fn Pool.differs_only_in(self, place: Place, was: Pool) -> Bool {
   every other: Place { other == place or @content(other) == was.content(other) }
 }
 
-pub spec fn Pool.blob_count(self) -> Int { @groups.sum(group => group?.used else 0) }
+pub spec fn Pool.blob_count(self) -> Int { @groups.sum(cell => cell.group()?.used else 0) }
 
 pub spec fn Pool.has_no_empty_group(self) -> Bool {
   every id: GroupId { @used(id) != 0 }
@@ -310,12 +328,12 @@ spec fn Pool.has_room_in(self, id: GroupId, layout: Layout) -> Bool {
   @group_at(id) is some(group) and group.layout == layout and group.used < layout.slots
 }
 
-spec fn groups_with(groups: [Group?], layout: Layout) -> Int {
-  groups.count(group => group?.layout == layout)
+spec fn groups_with(groups: [Cell], layout: Layout) -> Int {
+  groups.count(cell => cell.group()?.layout == layout)
 }
 
-spec fn blobs_with(groups: [Group?], layout: Layout) -> Int {
-  groups.sum(held => if held is some(group) and group.layout == layout { group.used } else { 0 })
+spec fn blobs_with(groups: [Cell], layout: Layout) -> Int {
+  groups.sum(cell => if cell is :held(group) and group.layout == layout { group.used } else { 0 })
 }
 
 pub proof fn pages_need_blobs(pool: Pool) {

@@ -10,7 +10,9 @@ fn Pool.fill(edit self, count: Size) -> List<Place> {
 }
 
 // Counts the pages themselves, and not the pool's record of them.
-fn Pool.pages_really_held(self) -> Int { @groups.sum(group => group?.page_count() else 0) }
+fn Pool.pages_really_held(self) -> Int {
+  @groups.sum(cell => if cell is :held(group) { group.page_count() } else { 0 })
+}
 
 test "pages are taken when every slot is, and released with a group's last blob" {
   var pool = Pool.new(8)
@@ -47,7 +49,7 @@ test "every size is stored in a group of its own layout" {
     place = pool.store(zeros[..size], 0)
     layout = layout_for(size, max_pages)
     expect pool.pages == layout.pages
-    expect pool.groups[Int(place.group)] is some(group) and group.slot_size == layout.slot_size
+    expect pool.groups[Int(place.group)] is :held(group) and group.slot_size == layout.slot_size
     pool.free(place)
   }
 
