@@ -59,7 +59,7 @@ These hold for every store, after any calls. The claims are in densestore.stet, 
 - **Every blob returns byte for byte** until it's removed, even if it's split between two pages. `put` and `remove` leave every other blob as it was, and `compact` leaves them all.
 - **A removed handle never reads or removes anything again,** and `put` never returns the same handle twice.
 - **`read_into`** returns none just if the blob is gone, and fails just if the buffer is too small. Otherwise it returns the blob's size and copies its bytes. It changes nothing else in the buffer, and never allocates. `get` and `size_of` agree with it.
-- **`put`** fails only if the blob is larger than a page, or if each of the 2^32 - 1 entries in the table of handles has a blob or has been retired. A call that fails changes nothing, and nor does removing a blob that's gone.
+- **`put`** fails only if the blob is larger than a page, or if each of the 2^32 - 1 entries in the table of handles has a blob or has been retired, after holding 2^31 - 1 of them. A call that fails changes nothing, and nor does removing a blob that's gone.
 - **Each blob is in a group of the length that wastes least** for its rounded size, or the shortest of several that do. That's the layout which `layout_for` returns, and it has as many slots as fit.
 - **A new blob goes into the fullest group** of its layout that has room. `put` takes pages only if there's none, and then takes one group's. No empty group is ever kept.
 - **`compact` leaves each layout with as few groups as its blobs fit in.** It makes no new group, and releases none that was fuller than one it keeps of the same layout. Each blob that it moves goes into the fullest group that has room.

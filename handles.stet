@@ -144,7 +144,9 @@ pub spec fn Handle.owner(self) -> u32 { @index }
 
 spec fn Entry.is_live(self) -> Bool { @generation % 2 == 1 }
 
-spec fn Entry.is_vacant(self) -> Bool { not @is_live() and @generation < last_generation }
+// An entry is retired once it has held 2^31 - 1 blobs, at two generations each. This doesn't name
+// last_generation, so that it checks that constant too.
+spec fn Entry.is_vacant(self) -> Bool { not @is_live() and @generation / 2 < (1 << 31) - 1 }
 
 // The entry at this index, if it has a blob.
 pub spec fn HandleTable.live(self, index: u32) -> Entry? {
@@ -180,9 +182,9 @@ pub spec fn HandleTable.is_used_up(self) -> Bool {
   @entries.size == @capacity and every entry in @entries { not entry.is_vacant() }
 }
 
-// Whether no other entry has changed, and this one hasn't gone back to an earlier generation.
+// Whether no other entry has changed, and this one hasn't gone back or skipped a generation.
 pub spec fn HandleTable.differs_only_in(self, index: u32, was: HandleTable) -> Bool {
-  @generation(index) >= was.generation(index) and every other: u32 {
+  0 <= @generation(index) - was.generation(index) <= 1 and every other: u32 {
     other == index or @entries.get(other) == was.entries.get(other)
   }
 }
