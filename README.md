@@ -62,7 +62,7 @@ These hold for every store, after any calls. The claims are in densestore.stet, 
 - **`put`** fails only if the blob is larger than a page, or if each of the 2^32 - 1 entries in the table of handles has a blob or has been retired, after holding 2^31 - 1 of them. A call that fails changes nothing, and nor does removing a blob that's gone.
 - **Each blob is in a group of the length that wastes least** for its rounded size, or the shortest of several that do. That's the layout which `layout_for` returns, and it has as many slots as fit.
 - **A new blob goes into the fullest group** of its layout that has room. `put` takes pages only if there's none, and then takes one group's. No empty group is ever kept.
-- **`compact` leaves each layout with as few groups as its blobs fit in.** It makes no new group, and releases none that was fuller than one it keeps of the same layout. Each blob that it moves goes into the fullest group that has room.
+- **`compact` leaves each layout with as few groups as its blobs fit in.** It makes no new group, and releases none that was fuller than one it keeps of the same layout. It only moves the blobs of the groups that it releases, and each goes into the fullest group that has room.
 - **`compact` never increases `pages()`,** and returns exactly how much it fell, which is what `reclaimable_pages` said.
 - **The counts are right.** `pages()` is the number of pages in the store's groups, and `blob_count` and `stored_bytes` are the number and total size of its blobs.
 - **No call panics.** A program that says `must not panic` can use the package. Many indexes and sums are still tested at run time, but none of those tests can fail.
@@ -76,7 +76,6 @@ The proofs stop here:
 ## What's only tested
 - That the store packs real sizes tightly. test/scale.sh checks the contents and density of a store of 262,144 blobs.
 - That a page is 4,096 bytes, sizes are rounded to 16, and groups have up to 8 pages by default. The claims share those constants with the code.
-- That compaction leaves the blobs of the groups that it keeps in their slots.
 - The wording of the failures.
 
 The tests also run a store beside plain models, on generated steps and long random runs. They reach the failure for running out of handles with a smaller table. slow/no_panics.sh proves a program that adds the package and says `must not panic`. The times above are only measured.

@@ -82,7 +82,7 @@ fn empty_sparsest(edit pool: Pool, edit handles: HandleTable, class: Size) -> Si
   source = pool.remove_sparsest(class)
   for next in 0..pool.classes.layouts[class].slots {
     invariant handles.only_moved_since(old handles) and pool.only_changed_class(class, was)
-    invariant pool.has_no_empty_group() and pool.used(gone) is none
+    invariant pool.has_no_empty_group() and pool.has_no_new_group(was) and pool.used(gone) is none
     invariant pool.rankings[class].order == was.rankings[class].order[..kept]
 
     // The blobs that are still to move are missing from the pool's counts.
@@ -101,6 +101,12 @@ fn empty_sparsest(edit pool: Pool, edit handles: HandleTable, class: Size) -> Si
       }
     }
 
+    invariant every owner: u32 {
+      if (old handles).place_of(owner) is some(from) and from.group != gone {
+        handles.place_of(owner) == from
+      }
+    }
+
     invariant every place: Place {
       if pool.content(place) is some(content) { handles.place_of(content.owner) == place }
     }
@@ -114,11 +120,18 @@ fn empty_sparsest(edit pool: Pool, edit handles: HandleTable, class: Size) -> Si
   source.page_count()
 }
 
-// Whether each handle still leads to the same bytes, in a slot of the same layout.
+// Whether each handle still leads to the same bytes, in a slot of the same layout, and in the very
+// same slot if its group has been kept.
 pub spec fn keeps_blobs(pool: Pool, handles: HandleTable, was: Pool, had: HandleTable) -> Bool {
   handles.matches(pool)
     and handles.only_moved_since(had)
     and (every owner: u32 { handles.content(owner, pool) == had.content(owner, was) })
+    and (every owner: u32 {
+      if had.place_of(owner) is some(from) and pool.used(from.group) is not none {
+        handles.place_of(owner) == from
+      }
+    })
+    and pool.has_no_new_group(was)
     and pool.has_no_empty_group()
     and pool.blob_count() == was.blob_count()
     and identical(pool.classes, was.classes)

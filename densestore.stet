@@ -215,6 +215,14 @@ pub fn Store.compact(edit self) -> ignorable Size {
   claim every handle: Handle { @blob(handle) == (old self).blob(handle) }
   claim @pool.is_compact() and @pool.kept_the_fullest(old @pool)
   claim @reclaimable_pages() == 0
+
+  // It only moves the blobs of the groups that it releases.
+  claim every owner: u32 {
+    if (old self).handles.place_of(owner) is some(from) and @pool.used(from.group) is not none {
+      @handles.place_of(owner) == from
+    }
+  }
+
   claim never uses group.Group.new
   claim never allocates
 

@@ -274,6 +274,10 @@ pub spec fn Pool.has_no_empty_group(self) -> Bool {
   every id: GroupId { @used(id) != 0 }
 }
 
+pub spec fn Pool.has_no_new_group(self, was: Pool) -> Bool {
+  every id: GroupId { @used(id) is none or was.used(id) is not none }
+}
+
 pub spec fn Pool.has_room(self, layout: Layout) -> Bool {
   any id: GroupId { @has_room_in(id, layout) }
 }
