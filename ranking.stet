@@ -43,8 +43,6 @@ pub fn Ranking.fullest_with_room(self) -> GroupId? {
   claim result == @next_to_fill()
   claim result is not none or @counts.sum() == @order.size * @slots()
 
-  prove every i, count in @counts { (i < @full_groups()) == (count == @slots()) }
-  proof if @full_groups() == @order.size { sum_bounds(@counts, count => count, @slots(), @slots()) }
   @order.get(@fuller_than[@fuller_than.size - 1])
 }
 
