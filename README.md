@@ -51,7 +51,7 @@ On a first run, while the system was still supplying fresh memory, a put took ab
 Those blobs fill 98% of the pages. After half are removed at random they fill 53%, and after a compaction 98% again.
 
 - Each size in use keeps at least one group, and one of each comes to 591 pages. So a store of a few megabytes is smaller with `Store.new(4)`, where that's 175.
-- `pages()` doesn't count the store's own tables, which take about 30 bytes a blob. The tables of handles and groups are reused, but don't shrink.
+- `pages()` doesn't count the store's own tables, which take about 30 bytes a blob at these sizes, and over 100 for a blob that has a page to itself. The tables of handles and groups are reused, but don't shrink.
 - A released page goes back to the program's heap, which decides when to return it to the system.
 
 ## What's proved
@@ -71,6 +71,7 @@ These hold for every store, after any calls. The claims are in densestore.stet, 
 The proofs stop here:
 - They don't cover running out of memory. Pages and tables come from the program's heap, and if `Store.new`, `put` or `get` finds it full, the program stops.
 - A size or a group length that's out of range is a bug in the caller. If its compiler can't rule that out, it's checked at run time where it's passed to `layout_for` or `Store.new`, and panics there.
+- They count a page as released once it's in none of the store's groups. That its memory then goes back to the heap has only been measured by hand.
 - They don't tie a handle to its store. One from another store can't cause a panic, but it may read or remove a blob.
 
 ## What's only tested
