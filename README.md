@@ -66,7 +66,7 @@ These hold for every store, after any calls. The claims are in densestore.stet, 
 - **`compact` never increases `pages()`,** and returns exactly how much it fell, which is what `reclaimable_pages` said.
 - **The counts are right.** `pages()` is the number of pages in the store's groups, and `blob_count` and `stored_bytes` are the number and total size of its blobs.
 - **No call panics.** A program that says `must not panic` can use the package. Many indexes and sums are still tested at run time, but none of those tests can fail.
-- **Only `Store.new`, `put` and `get` allocate.** So a program that has no memory left can still call `read_into`, `remove` and `compact`.
+- **Of the calls above, only `Store.new`, `put` and `get` allocate.** So a program that has no memory left can still call `read_into`, `remove` and `compact`.
 
 The proofs stop here:
 - They don't cover running out of memory. Pages and tables come from the program's heap, and if `Store.new`, `put` or `get` finds it full, the program stops.
