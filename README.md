@@ -30,6 +30,7 @@ fn main() {
 | `size_of(handle)` | Returns the blob's size, or none. |
 | `remove(handle)` | Removes the blob, or returns false if it was already gone. An empty group's pages are released at once. |
 | `compact()` | Empties sparse groups into fuller ones, and returns how many pages it released. Handles stay valid. |
+| `compact_in_part(wanted)` | Releases one group at a time, until it has released at least that many pages or has no group to spare, and returns how many it released. |
 | `reclaimable_pages()` | Says what `compact` would return, without moving anything. |
 | `pages()`, `blob_count`, `stored_bytes` | Say what the store holds. |
 | `layout_for(size, max_group_pages = 8)` | Returns the pages, slots and slot size of that size's groups. |

@@ -36,6 +36,20 @@ pub fn compact(edit pool: Pool, edit handles: HandleTable) -> Size {
   released
 }
 
+// Releases the groups that are cheapest to empty, until that comes to as many pages as are wanted
+// or there's no group to spare. It returns how many pages it released.
+pub fn compact_in_part(edit pool: Pool, edit handles: HandleTable, wanted: Int) -> Size {
+  proved require handles.matches(pool) and pool.has_no_empty_group()
+
+  var released: Size = 0
+  while released < wanted {
+    class = pool.cheapest_class() else break
+    released += empty_sparsest(edit pool, edit handles, class)
+  }
+
+  released
+}
+
 fn compact_class(edit pool: Pool, edit handles: HandleTable, class: Size) -> Size {
   spec was = old pool
 

@@ -23,6 +23,7 @@ pub type Handle = handles.Handle
 pub type BlobSize = layout.BlobSize
 pub type GroupLength = layout.GroupLength
 pub type Layout = layout.Layout
+pub type PageCount = layout.PageCount
 pub type SlotCount = layout.SlotCount
 pub type SlotSize = layout.SlotSize
 
@@ -227,6 +228,16 @@ pub fn Store.compact(edit self) -> ignorable Size {
   claim never allocates
 
   compaction.compact(edit @pool, edit @handles)
+}
+
+// Releases one group at a time, until it has released at least `wanted` pages or has no group to
+// spare, and returns how many pages it released. Each time, it empties the group that has the
+// fewest blobs for each of its pages. It takes no new pages, and every handle stays valid.
+pub fn Store.compact_in_part(edit self, wanted: PageCount) -> ignorable Size {
+  claim never uses group.Group.new
+  claim never allocates
+
+  compaction.compact_in_part(edit @pool, edit @handles, wanted)
 }
 
 // Returns how many pages `compact` would release now, without moving anything.

@@ -12,6 +12,7 @@ pub const most_slots = longest_group * page_size / size_step
 pub type BlobSize = Int where 0 <= it <= page_size
 pub type SlotSize = Int where size_step <= it <= page_size
 pub type GroupLength = Int where 1 <= it <= longest_group
+pub type PageCount = Int where it >= 0
 pub type SlotCount = Int where 1 <= it <= most_slots
 
 // The shape of a group: `slots` slots of `slot_size` bytes, laid end to end across `pages` pages.

@@ -138,6 +138,37 @@ pub fn Pool.reclaimable_pages(self) -> Size {
   pages
 }
 
+// Of the classes that can spare a group, returns the one whose sparsest group has the fewest blobs
+// for each of its pages. On a tie, it's the one with smaller slots.
+pub fn Pool.cheapest_class(self) -> Size? {
+  var cheapest: Size? = none
+  for class, ranking in @rankings {
+    if ranking.spare_groups() == 0 { continue }
+    if cheapest is some(best) and not @is_cheaper(class, best) { continue }
+    cheapest = class
+  }
+
+  cheapest
+}
+
+fn Pool.is_cheaper(self, class: Size, other: Size) -> Bool {
+  a = @classes.layouts[class]
+  b = @classes.layouts[other]
+
+  // The fractions are cross-multiplied to keep them exact.
+  saving = @fewest_blobs(other) * a.pages - @fewest_blobs(class) * b.pages
+  saving > 0 or (saving == 0 and a.slot_size < b.slot_size)
+}
+
+// Returns how many blobs a class's sparsest group has.
+fn Pool.fewest_blobs(self, class: Size) -> Size {
+  proved require class < @rankings.size and @rankings[class].order.size > 0
+
+  id = @rankings[class].order.last() else never
+  :held(group) = @groups[Int(id)] else never
+  group.used
+}
+
 // Takes out a class's sparsest group. Its pages are released when the result is dropped.
 pub fn Pool.remove_sparsest(edit self, class: Size) -> Group {
   spec was = old self
