@@ -1,3 +1,8 @@
+// Lets the model in tests/ see which blobs share a group, which no caller can.
+pub fn group_number(store: Store, handle: Handle) -> Int? {
+  Int((try store.handles.get(handle)).place().group)
+}
+
 // A real store has 2^32 - 1 handles, which no test could use up.
 test "a store that's out of handles refuses a blob, and changes nothing" {
   var store = Store { pool: Pool.new(8), handles: HandleTable.new(2) }

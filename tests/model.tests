@@ -1,5 +1,5 @@
 // Runs a store beside a plain Map of blobs, and checks its pages against what the blobs need.
-import densestore { Handle, Store }
+import densestore { Handle, Store, group_number }
 import random
 
 // A group's length in pages and its number of slots.
@@ -13,6 +13,33 @@ fn shape_for(size: Int, max_pages: Int) -> Shape {
     else panic("some length is permitted")
 
   (best, best * 4096 / slot_size)
+}
+
+// How many blobs each group has, fullest first.
+type Groups = Map<Shape, List<Int>>
+
+// Follows the rules for compacting in part, one blob at a time, and returns the pages released.
+fn release_groups(edit groups: Groups, wanted: Int) -> Int {
+  var released = 0
+  while released < wanted {
+    can_spare =
+      groups.entry_list().filter(entry => entry.value.sum() <= (entry.value.size - 1) * entry.key.1)
+
+    // Every group length divides 840, so these fractions are exact.
+    (pages, slots) = can_spare.min_by(entry => {
+      (length, count) = entry.key
+      ((entry.value.min() else 0) * 840 / length, length * 4096 / count)
+    })?.key else break
+
+    edit counts = groups.get_or_insert((pages, slots), [])
+    for _ in 0..(counts.pop() else 0) {
+      counts[counts.find_where(count => count < slots) else panic("the others have room")] += 1
+    }
+
+    released += pages
+  }
+
+  released
 }
 
 data Tally { blobs: Int = 0, groups: Int = 0 }
@@ -70,6 +97,31 @@ fn Pair.compact(edit self) {
   @check_blobs()
 }
 
+fn Pair.compact_in_part(edit self, wanted: Int) {
+  var groups = @groups()
+  expect @store.compact_in_part(wanted) == release_groups(edit groups, wanted)
+  @check_groups(groups)
+}
+
+// The rules don't say which of two equally full groups a blob goes into, so this asks the store.
+fn Pair.groups(self) -> Groups {
+  var counts = Map<(Shape, Int?), Int>(), groups = Groups()
+  for handle, blob in @blobs {
+    counts.increment((shape_for(blob.size, @max_pages), group_number(@store, handle)))
+  }
+
+  for (shape, _), count in counts { groups.get_or_insert(shape, []).push(count) }
+  for _, edit fullness in groups { fullness.sort_by(count => -count) }
+  groups
+}
+
+// Checks that the store's groups are just as full as these, and brings the tallies up to date.
+fn Pair.check_groups(edit self, expected: Groups) {
+  expect @groups() == expected
+  for shape, edit tally in @tallies { tally.groups = expected.get(shape)?.size else 0 }
+  @check_pages()
+}
+
 fn Pair.check_pages(self) {
   expect @store.pages() == @tallies.map(((pages, _), tally) => pages * tally.groups).sum()
 }
@@ -87,7 +139,7 @@ fn Pair.check_blobs(self) {
 // With so few sizes, steps often meet in the same groups.
 const sizes = [0, 700, 2100, 3000, 3072, 4096]
 
-type Step = put(u8, u8) | remove(u8) | thin_out(u8) | compact
+type Step = put(u8, u8) | remove(u8) | thin_out(u8) | compact | compact_in_part(u8)
 type Steps = List<Step> where it.size <= 30
 
 test "a store agrees with a Map, whatever is done to it" (steps: Steps, length: u8) {
@@ -98,6 +150,7 @@ test "a store agrees with a Map, whatever is done to it" (steps: Steps, length: 
       :remove(pick) => pair.remove(pick)
       :thin_out(gap) => for i in 0..pair.handles.size by Int(gap % 4) + 2 { pair.remove(i) }
       :compact => pair.compact()
+      :compact_in_part(wanted) => pair.compact_in_part(wanted % 12)
     }
   }
 
@@ -117,4 +170,13 @@ test "a store agrees with a Map through long waves of growth and shrinking" {
 
   for i in 0..pair.handles.size { pair.remove(i) }
   expect pair.store.pages() == 0
+}
+
+test "compacting in part agrees with the model, among many sizes" {
+  var pair = Pair.new(each(1, 3, 8)), rng = random.new(1)
+  for _ in 0..900 { pair.put(rng.bytes(rng.between(1, 20) * 150)) }
+  for _ in 0..1200 { pair.remove(rng.below(pair.handles.size)) }
+  expect pair.store.reclaimable_pages() > 50
+  while pair.store.reclaimable_pages() > 0 { pair.compact_in_part(rng.between(0, 9)) }
+  pair.check_blobs()
 }
