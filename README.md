@@ -24,7 +24,7 @@ fn main() {
 | Call | What it does |
 |-|-|
 | `Store.new(max_group_pages = 8)` | Makes an empty store whose groups have at most that many pages, from 1 to 8. |
-| `put(blob)` | Copies in 0 to 4,096 bytes and returns a handle. It fails if the blob is larger, or if all 2^32 - 1 handles are used up. |
+| `put(blob)` | Copies in 0 to 4,096 bytes and returns a handle. It fails with `:too_large(size)` if the blob is larger, or else `:out_of_handles` if all 2^32 - 1 are used up, or else `:full(short)` if even a whole compaction would leave it that many pages over the limit. |
 | `get(handle)` | Returns a copy of the blob, or none if it has been removed. |
 | `read_into(handle, edit buffer)` | Does the same without allocating, and returns the size. It fails if the buffer is too small. |
 | `size_of(handle)` | Returns the blob's size, or none. |
@@ -32,6 +32,9 @@ fn main() {
 | `compact()` | Empties sparse groups into fuller ones, and returns how many pages it released. Handles stay valid. |
 | `compact_in_part(wanted)` | Releases one group at a time, until it has released at least that many pages or has no group to spare, and returns how many it released. |
 | `reclaimable_pages()` | Says what `compact` would return, without moving anything. |
+| `set_page_limit(limit)` | Limits `pages()`, compacting in part by any excess. It fails with `LimitTooLow { short }` if even a whole compaction wouldn't be enough. |
+| `page_limit()`, `lift_page_limit()` | Read the limit, and lift it. A new store has none. |
+| `pages_short(size)` | Says how many pages short a `put` of that size would be, without changing anything. It's 0 if there's room, or compacting would make it. |
 | `pages()`, `blob_count`, `stored_bytes` | Say what the store holds. |
 | `layout_for(size, max_group_pages = 8)` | Returns the pages, slots and slot size of that size's groups. |
 

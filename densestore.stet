@@ -58,14 +58,25 @@ pub unique type Store {
       }
   }
 
-pub type PutError = too_large(Size) | out_of_handles
+// `full` holds how many pages short the store would still be after a whole compaction.
+pub type PutError = too_large(Size) | out_of_handles | full(Size)
 
 PutError is Shown {
   fn text(self) -> Text {
     match self {
       :too_large(size) => "a blob of {size} bytes is larger than a page of {page_size}"
       :out_of_handles => "the store has no handles left"
+      :full(short) => "the store is full, and {short.with_noun("page")} short"
     }
+  }
+}
+
+// A whole compaction would still leave the store `short` pages over the limit.
+pub data LimitTooLow { short: Size }
+
+LimitTooLow is Shown {
+  fn text(self) -> Text {
+    "the limit is {@short.with_noun("page")} short of what the blobs need"
   }
 }
 
@@ -107,7 +118,48 @@ pub fn Store.pages(self) -> Size {
   @pool.pages
 }
 
-// Stores a copy of a blob, and returns a handle that this store has never returned before.
+// Returns the most pages that the store may hold, or none if it has no limit.
+pub fn Store.page_limit(self) -> PageCount? {
+  claim never allocates
+
+  @pool.limit
+}
+
+// Limits the pages that the store may hold. If it holds more now, it compacts in part by the
+// excess. If even a whole compaction wouldn't be enough, it fails and changes nothing.
+pub fn Store.set_page_limit(edit self, limit: PageCount) fails LimitTooLow {
+  claim never allocates
+
+  excess = @pool.pages - limit
+  if excess > 0 {
+    short = @shortfall(excess)
+    if short > 0 { fail LimitTooLow { short } }
+    @compact_in_part(excess)
+  }
+
+  @pool.set_limit(limit)
+}
+
+pub fn Store.lift_page_limit(edit self) {
+  claim never allocates
+
+  @pool.set_limit(none)
+}
+
+// Returns how many pages short a put of this size would be. That's 0 if there's room, or if
+// compacting would make it.
+pub fn Store.pages_short(self, size: BlobSize) -> Size {
+  claim never allocates
+
+  excess = @pool.excess_for(size)
+  if excess == 0 { 0 } else { @shortfall(excess) }
+}
+
+// Returns how many of these pages a whole compaction couldn't release.
+fn Store.shortfall(self, excess: Size) -> Size { max(excess - @reclaimable_pages(), 0) }
+
+// Stores a copy of a blob, and returns a handle that this store has never returned before. If it
+// needs a new group that would go over the limit, it first compacts in part by the excess.
 pub fn Store.put(edit self, blob: [u8]) -> Handle fails PutError {
   spec was = old self
 
@@ -134,13 +186,29 @@ pub fn Store.put(edit self, blob: [u8]) -> Handle fails PutError {
   claim if fails :too_large(_) { blob.size > page_size }
   claim if fails { identical(self, was) }
 
-  if blob.size > page_size { fail :too_large(blob.size) }
-  owner = @handles.next_index() else fail :out_of_handles
+  owner = @make_room(blob.size)
   place = @pool.store(blob, owner)
   handle = @handles.insert(blob.size, place)
   @blob_count += 1
   @stored_bytes += blob.size
   handle
+}
+
+// Makes sure that a blob can be stored within the limit, and returns the index of its handle. This
+// is the only part of a put that can fail, which it has to be able to do with no memory left.
+fn Store.make_room(edit self, size: Size) -> u32 fails PutError {
+  claim never allocates
+
+  if size > page_size { fail :too_large(size) }
+  owner = @handles.next_index() else fail :out_of_handles
+  excess = @pool.excess_for(size)
+  if excess > 0 {
+    short = @shortfall(excess)
+    if short > 0 { fail :full(short) }
+    @compact_in_part(excess)
+  }
+
+  owner
 }
 
 // Returns a copy of a blob, or none if it has been removed.

@@ -19,3 +19,18 @@ test "a store that's out of handles refuses a blob, and changes nothing" {
   expect store.get(skua) == "skua".bytes and store.get(gull) is none
   expect store.put("") fails :out_of_handles
 }
+
+test "running out of handles comes before being full, and compacts nothing" {
+  var store = Store { pool: Pool.new(8), handles: HandleTable.new(4) }
+  halves = List.filled_by(4, _ => store.put([u8(1); 2048]))
+  expect store.remove(halves[0]) and store.remove(halves[2])
+  for _ in 0..2 { _ = store.put("tern") }
+  store.set_page_limit(3)
+
+  // Compacting would make room for the first of these, and not for the second.
+  expect store.pages_short(4096) == 0 and store.pages_short(2100) == 7
+  expect store.put([u8(1); 4096]) fails :out_of_handles
+  expect store.put([u8(1); 2100]) fails :out_of_handles
+  expect store.put([u8(1); 4097]) fails :too_large(4097)
+  expect store.pages() == 3 and store.reclaimable_pages() == 1
+}

@@ -2,7 +2,9 @@
 
 import ./classes { SizeClasses }
 import ./group { Content, Group }
-import ./layout { GroupLength, Layout, layout_for, longest_group, most_slots, page_size }
+import ./layout {
+  BlobSize, GroupLength, Layout, PageCount, layout_for, longest_group, most_slots, page_size,
+}
 import ./ranking { GroupId, Positions, Ranking }
 
 pub data Place { group: GroupId, slot: u16 }
@@ -18,6 +20,7 @@ pub type Pool {
   vacant_ids: ProofOnly<List<GroupId>> = proof_only([]),  // In the order that they were vacated.
   positions: Positions = [],
   pub readonly pages: Size = 0,
+  pub readonly limit: PageCount? = none,
 }
   claim @pages == @groups.sum(cell => cell.group()?.page_count() else 0)
 
@@ -69,6 +72,16 @@ pub fn Pool.new(max_group_pages: GroupLength) -> Pool {
   classes = SizeClasses.new(max_group_pages)
   rankings = classes.layouts.map(layout => Ranking.new(layout.slots))
   Pool { classes, rankings, groups: [] }
+}
+
+pub fn Pool.set_limit(edit self, limit: PageCount?) { @limit = limit }
+
+// Returns how many pages over the limit the pool would go, if it stored a blob of this size now.
+pub fn Pool.excess_for(self, size: BlobSize) -> Size {
+  limit = @limit else return 0
+  class = @classes.class_for(size)
+  if @rankings[class].fullest_with_room() is not none { return 0 }
+  max(@pages + @classes.layouts[class].pages - limit, 0)
 }
 
 // Copies a blob into the fullest group that has room for it, or else into a new one.

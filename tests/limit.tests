@@ -1,6 +1,6 @@
 // Compacting in part, and the limit on pages. A group holds 11 blobs of 1,100 bytes in 3 pages, 2
 // of 2,048 in 1, 15 of 2,100 in 8, 7 of 2,900 in 5, or 1 of 4,096 in 1.
-import densestore { Handle, Store, layout_for }
+import densestore { Handle, LimitTooLow, Store, layout_for }
 import random
 import sim
 
@@ -33,6 +33,11 @@ fn Checked.compact_in_part(edit self, wanted: Int) -> Size {
   released = @store.compact_in_part(wanted)
   @read_back()
   released
+}
+
+fn Checked.set_limit(edit self, limit: Int) {
+  @store.set_page_limit(limit)
+  @read_back()
 }
 
 // Fills a group for each count, and then removes blobs until each group has that many left.
@@ -97,4 +102,98 @@ test "compacting in part needs no memory" {
   var checked = sparse_store()
   expect sim.bytes_allocated(() => { checked.store.compact_in_part(4) }) == 0
   expect checked.pages() == (21, 5)
+}
+
+test "a put is refused at the limit, until a blob is removed or the limit is lifted" {
+  var checked = Checked {}
+  expect checked.store.page_limit() is none
+  checked.set_limit(8)
+  handles = List.filled_by(15, _ => checked.put(2100))
+  expect checked.pages() == (8, 0)
+  expect checked.put(2100) fails :full(8)
+  expect checked.put(4096) fails :full(1)
+  expect checked.put(4097) fails :too_large(4097)
+
+  checked.remove(handles[0])
+  checked.put(2100)
+  expect checked.pages() == (8, 0)
+
+  checked.store.lift_page_limit()
+  checked.put(2100)
+  expect checked.pages() == (16, 0) and checked.store.page_limit() is none
+}
+
+test "a put never makes do with a shorter group" {
+  var checked = Checked {}
+  checked.set_limit(0)
+  expect checked.put(0) fails :full(1)
+  checked.set_limit(7)
+  expect checked.put(2100) fails :full(1)
+  expect checked.pages() == (0, 0)
+  checked.put(2900)
+  expect checked.pages() == (5, 0)
+}
+
+test "a put compacts only when its new group would go over, and only by that much" {
+  var checked = sparse_store()
+  checked.set_limit(32)
+  expect checked.pages() == (32, 16)
+  for expected in [(30, 13), (31, 13), (32, 13), (25, 5)] {
+    checked.put(4096)
+    expect checked.pages() == expected
+  }
+}
+
+test "a put into a free slot moves nothing, even at the limit" {
+  var checked = sparse_store()
+  checked.set_limit(32)
+  checked.put(2100)
+  expect checked.pages() == (32, 16)
+}
+
+test "a new limit compacts by the excess, or is refused and changes nothing" {
+  var checked = sparse_store()
+  expect checked.set_limit(15) fails LimitTooLow { short: 1 }
+  expect checked.store.page_limit() is none and checked.pages() == (32, 16)
+  checked.set_limit(28)
+  expect checked.pages() == (21, 5)
+  checked.set_limit(16)
+  expect checked.pages() == (16, 0)
+  expect checked.set_limit(15) fails LimitTooLow { short: 1 }
+  expect checked.store.page_limit() == 16 and checked.pages() == (16, 0)
+}
+
+test "asking first says how short a put would be, and a put that's full compacts nothing" {
+  var checked = Checked {}
+  checked.add_groups(1100, [1, 1])
+  checked.set_limit(10)
+  expect checked.store.pages_short(1100) == 0 and checked.store.pages_short(2900) == 0
+  expect checked.store.pages_short(2100) == 1
+  expect checked.put(2100) fails :full(1)
+  expect checked.pages() == (6, 3)
+  checked.set_limit(11)
+  checked.put(2100)
+  expect checked.pages() == (11, 0)
+}
+
+test "the limit can be any number" {
+  var checked = sparse_store()
+  checked.set_limit(Int.max_value())
+  checked.put(4096)
+  expect checked.store.page_limit() == Int.max_value() and checked.pages() == (33, 16)
+}
+
+test "asking, the calls about the limit and a put that fails need no memory" {
+  var checked = sparse_store(), refusals = 0
+  edit store = checked.store
+  allocated = sim.bytes_allocated(() => {
+    store.set_page_limit(15) catch _ { refusals += 1 }
+    store.set_page_limit(16)
+    refusals += store.pages_short(4096)
+    _ = store.put([u8(1); 4096]) catch _ { refusals += 1 }
+    _ = store.put([u8(1); 4097]) catch _ { refusals += 1 }
+    if store.page_limit() == 16 { store.lift_page_limit() }
+  })
+
+  expect allocated == 0 and refusals == 4 and store.page_limit() is none
 }
