@@ -1,5 +1,5 @@
 // Runs a store beside a plain Map of blobs, and checks its pages against what the blobs need.
-import densestore { Handle, Store, group_number }
+import densestore { Handle, LimitTooLow, Store, group_number }
 import random
 
 // A group's length in pages and its number of slots.
@@ -50,21 +50,65 @@ unique type Pair {
   blobs: Map<Handle, List<u8>> = Map(),
   handles: List<Handle> = [],  // All that have been returned, whether or not they're still in use.
   tallies: Map<Shape, Tally> = Map(),
+  limit: Int? = none,
 }
 
 fn Pair.new(max_pages: Int) -> Pair { Pair { store: Store.new(max_pages), max_pages } }
 
 fn Pair.put(edit self, blob: [u8]) {
+  // A group is added only when the others are full.
+  (pages, slots) = shape_for(blob.size, @max_pages)
+  before = @tallies.get((pages, slots)) else Tally {}
+  needs_group = before.blobs == before.groups * slots
+
+  var excess = 0, short = 0
+  if needs_group and @limit is some(limit) {
+    excess = @pages() + pages - limit
+    short = max(@fewest_pages() + pages - limit, 0)
+  }
+
+  expect @store.pages_short(blob.size) == short
+  if short > 0 {
+    expect @store.put(blob) fails :full(reported) and reported == short
+    @check_pages()
+    return
+  }
+
+  var groups = if excess > 0 { @groups() } else { Groups() }
   handle = @store.put(blob)
   expect not @handles.has(handle)
   @handles.push(handle)
   @blobs[handle] = blob.list()
 
-  // A group is added only when the others are full.
-  (pages, slots) = shape_for(blob.size, @max_pages)
   edit tally = @tallies.get_or_insert((pages, slots), Tally {})
-  if tally.blobs == tally.groups * slots { tally.groups += 1 }
+  if needs_group { tally.groups += 1 }
   tally.blobs += 1
+  if excess > 0 {
+    _ = release_groups(edit groups, excess)
+    groups.get_or_insert((pages, slots), []).push(1)
+    @check_groups(groups)
+  }
+
+  @check_pages()
+}
+
+fn Pair.set_limit(edit self, limit: Int) {
+  var groups = @groups()
+  short = @fewest_pages() - limit
+  if short > 0 {
+    expect @store.set_page_limit(limit) fails LimitTooLow { short: reported } and reported == short
+  } else {
+    @store.set_page_limit(limit)
+    _ = release_groups(edit groups, @pages() - limit)
+    @limit = limit
+  }
+
+  @check_groups(groups)
+}
+
+fn Pair.lift_limit(edit self) {
+  @store.lift_page_limit()
+  @limit = none
   @check_pages()
 }
 
@@ -122,8 +166,18 @@ fn Pair.check_groups(edit self, expected: Groups) {
   @check_pages()
 }
 
+fn Pair.pages(self) -> Int {
+  @tallies.map(((pages, _), tally) => pages * tally.groups).sum()
+}
+
+// The pages that a whole compaction would leave.
+fn Pair.fewest_pages(self) -> Int {
+  @tallies.map(((pages, slots), tally) => pages * ((tally.blobs + slots - 1) / slots)).sum()
+}
+
 fn Pair.check_pages(self) {
-  expect @store.pages() == @tallies.map(((pages, _), tally) => pages * tally.groups).sum()
+  expect @store.pages() == @pages() and @store.page_limit() == @limit
+  if @limit is some(limit) { expect @store.pages() <= limit }
 }
 
 fn Pair.check_blobs(self) {
@@ -139,7 +193,15 @@ fn Pair.check_blobs(self) {
 // With so few sizes, steps often meet in the same groups.
 const sizes = [0, 700, 2100, 3000, 3072, 4096]
 
-type Step = put(u8, u8) | remove(u8) | thin_out(u8) | compact | compact_in_part(u8)
+type Step =
+  | put(u8, u8)
+  | remove(u8)
+  | thin_out(u8)
+  | compact
+  | compact_in_part(u8)
+  | set_limit(u8)
+  | lift_limit
+
 type Steps = List<Step> where it.size <= 30
 
 test "a store agrees with a Map, whatever is done to it" (steps: Steps, length: u8) {
@@ -151,6 +213,8 @@ test "a store agrees with a Map, whatever is done to it" (steps: Steps, length: 
       :thin_out(gap) => for i in 0..pair.handles.size by Int(gap % 4) + 2 { pair.remove(i) }
       :compact => pair.compact()
       :compact_in_part(wanted) => pair.compact_in_part(wanted % 12)
+      :set_limit(gap) => pair.set_limit(max(pair.fewest_pages() + Int(gap % 16) - 3, 0))
+      :lift_limit => pair.lift_limit()
     }
   }
 
@@ -179,4 +243,18 @@ test "compacting in part agrees with the model, among many sizes" {
   expect pair.store.reclaimable_pages() > 50
   while pair.store.reclaimable_pages() > 0 { pair.compact_in_part(rng.between(0, 9)) }
   pair.check_blobs()
+}
+
+// Each wave's sizes can only get pages from the groups that the earlier waves have left sparse.
+test "a store agrees with the model while it lives at its limit" {
+  var pair = Pair.new(each(1, 3, 8)), rng = random.new(1)
+  for wave in 0..8 {
+    pair.set_limit(rng.between(50, 90))
+    for _ in 0..200 {
+      pair.put(rng.bytes(rng.between(1, 4) * 400 + wave % 3 * 700))
+    }
+
+    for _ in 0..pair.handles.size { pair.remove(rng.below(pair.handles.size)) }
+    pair.check_blobs()
+  }
 }
