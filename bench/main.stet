@@ -16,11 +16,11 @@ fn random_sample(edit rng: random.Rng) -> Sample {
   Sample { start: rng.below(noise_size - page_size), size }
 }
 
-fn timed<E>(name: Str, count: Size, work: fn() fails E) fails E {
+fn timed<E>(name: Str, count: Size, unit: Str = "blob", work: fn() fails E) fails E {
   start = Clock.monotonic()
   work()
   elapsed = Clock.monotonic() - start
-  Console.print("  {name}: {elapsed.ms()} ms, {elapsed.micros() * 1000 / count} ns a blob")
+  Console.print("  {name}: {elapsed.ms()} ms, {elapsed.micros() * 1000 / count} ns a {unit}")
 }
 
 fn print_density(store: Store) {
@@ -65,6 +65,45 @@ fn time_store(noise: [u8], samples: [Sample], shuffled: [Int]) {
   }
 }
 
+data Miscounted { pages: Int }
+
+// Starts from the same half-empty store, and gets its spare pages back a few at a time.
+fn time_limited_store(noise: [u8], samples: [Sample], shuffled: [Int]) {
+  Console.print("Store at its limit")
+  var store = Store.new()
+  handles = samples.map(sample => store.put(sample.bytes(noise)))
+  half = samples.size / 2
+  for i in shuffled[..half] { _ = store.remove(handles[i]) }
+
+  calls = max(store.reclaimable_pages() / 100, 1)
+  timed("compact by ten pages", calls, unit: "call", () => {
+    for _ in 0..calls { store.compact_in_part(10) }
+  })
+
+  // Each of these blobs needs a page to itself, so just as many fit as there are pages to spare.
+  limit = store.pages()
+  spare = store.reclaimable_pages()
+  store.set_page_limit(limit)
+  timed("put, compacting to make room", max(spare, 1), () => {
+    for _ in 0..spare {
+      _ = store.put(noise[..page_size])
+      if store.pages() > limit { fail Miscounted { pages: store.pages() } }
+    }
+  })
+
+  var refused = 0
+  timed("put that's refused", samples.size, () => {
+    for _ in samples {
+      _ = store.put(noise[..page_size]) catch :full(1) { refused += 1 }
+    }
+  })
+
+  if refused != samples.size or store.pages() != limit { fail Miscounted { pages: store.pages() } }
+  for i in shuffled[half..] {
+    if store.get(handles[i]) != samples[i].bytes(noise).list() { fail Damaged { blob: i } }
+  }
+}
+
 fn time_plain_list(noise: [u8], samples: [Sample], shuffled: [Int]) {
   Console.print("Plain list")
   var blobs = List<List<u8>>(), buffer = [u8(0); page_size]
@@ -98,5 +137,6 @@ fn main() -> u8 {
   samples = List.filled_by(count, _ => random_sample(edit rng))
   time_store(noise, samples, shuffled)
   time_plain_list(noise, samples, shuffled)
+  time_limited_store(noise, samples, shuffled)
   0
 }

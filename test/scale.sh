@@ -1,6 +1,7 @@
 #!/bin/sh
 # Stores a gigabyte of idle memory, compressed, and checks how tightly it's packed before and after a
-# compaction. The benchmark itself fails if any blob comes back changed.
+# compaction. The benchmark itself fails if any blob comes back changed, or if a store with a limit
+# goes over it or refuses a blob too soon.
 set -e
 
 work=$(mktemp -d)
