@@ -18,6 +18,7 @@ pub type Ranking {
   // slot of a group, so the last one counts the groups that are full.
   fuller_than: List<u32>,
 
+  blobs: Size = 0,                            // In all of its groups.
   pub readonly counts: ProofOnly<List<u16>>,  // How many blobs each group of the order has.
 }
   claim 1 <= @fuller_than.size <= most_slots
@@ -31,7 +32,7 @@ pub type Ranking {
     edge <= @order.size and every i, count in @counts { (i < edge) == (count > n) }
   }
 
-  claim @fuller_than.sum(groups => Int(groups)) == @counts.sum()
+  claim @blobs == @counts.sum()
 
 pub fn Ranking.new(slots: SlotCount) -> Ranking {
   claim result.order.size == 0 and result.slots() == slots
@@ -64,6 +65,7 @@ pub fn Ranking.promote(edit self, used: u16) {
   claim @counts == (old @counts).with_item_at(at, used) and @slots() == (old self).slots()
 
   @fuller_than[used - 1] += 1
+  @blobs += 1
   @counts = proof_only(@counts.with_item_at(at, used))
 }
 
@@ -78,6 +80,7 @@ pub fn Ranking.demote(edit self, group: GroupId, used: u16, edit positions: Posi
   prove last >= positions[Int(group)] and @counts[last] == used + 1
   prove every i in last + 1..@counts.size { @counts[i] <= used }
   @fuller_than[used] -= 1
+  @blobs -= 1
   edge = @fuller_than[used]
   displaced = @order[edge]
   @order.swap(positions[Int(group)], edge)
@@ -89,9 +92,7 @@ pub fn Ranking.demote(edit self, group: GroupId, used: u16, edit positions: Posi
 pub fn Ranking.spare_groups(self) -> Size {
   claim result == @surplus()
 
-  // A group with n blobs is counted in n of the entries.
-  blobs = @fuller_than.sum(groups => Int(groups))
-  @order.size - blobs.ceil_div(@fuller_than.size)
+  @order.size - @blobs.ceil_div(@fuller_than.size)
 }
 
 // Takes the group with the fewest blobs out of the ranking.
@@ -107,10 +108,11 @@ pub fn Ranking.remove_sparsest(edit self) -> GroupId {
   prove every n, edge in before { (edge == @order.size) == (n < fewest) }
   for done, edit edge in @fuller_than {
     invariant done <= fewest and @fuller_than.size == before.size
-    invariant @fuller_than.sum(groups => Int(groups)) == @counts.sum() - done
+    invariant @blobs == @counts.sum() - done
 
     if edge < @order.size { break }
     edge -= 1
+    @blobs -= 1
   }
 
   @counts = proof_only(@counts[..@order.size - 1])
