@@ -1,7 +1,10 @@
 // Empties the sparsest groups into the fullest, and tells the handles where their blobs have gone.
 
 import ./handles { HandleTable }
-import ./pool { Place, Pool }
+import ./layout { longest_group }
+import ./pool {
+  Place, Pool, one_spare_group_fewer, prefixes_keep_the_fullest, spare_pages_are_never_negative,
+}
 import ./ranking { GroupId }
 
 // Returns how many pages it released.
@@ -39,14 +42,42 @@ pub fn compact(edit pool: Pool, edit handles: HandleTable) -> Size {
 // Releases the groups that are cheapest to empty, until that comes to as many pages as are wanted
 // or there's no group to spare. It returns how many pages it released.
 pub fn compact_in_part(edit pool: Pool, edit handles: HandleTable, wanted: Int) -> Size {
+  spec was = old pool
+  spec spare = was.spare_pages(was.rankings.size)
+
   proved require handles.matches(pool) and pool.has_no_empty_group()
+  claim keeps_blobs(pool, handles, was, old handles) and pool.kept_the_fullest(was)
+  claim result == was.pages - pool.pages and result == spare - pool.spare_pages(pool.rankings.size)
+  claim min(wanted, spare) <= result <= spare and result < max(wanted + longest_group, 1)
+  claim if wanted <= 0 { identical(pool, was) and identical(handles, old handles) }
+
+  // It only empties a group while it's still short, and then always the cheapest.
+  claim before empty_sparsest(now, _, class) {
+    was.pages - now.pages < wanted
+      and now.rankings.get(class)?.order.last() is some(id)
+      and now.is_cheapest(id)
+  }
 
   var released: Size = 0
   while released < wanted {
+    invariant keeps_blobs(pool, handles, was, old handles)
+    invariant released == was.pages - pool.pages and released < max(wanted + longest_group, 1)
+    invariant released == spare - pool.spare_pages(pool.rankings.size)
+    invariant every class, ranking in pool.rankings {
+      ranking.order.is_prefix_of(was.rankings[class].order)
+    }
+
+    invariant if wanted <= 0 { identical(pool, was) and identical(handles, old handles) }
+    decreases pool.pages
+
     class = pool.cheapest_class() else break
+    spec before = pool
     released += empty_sparsest(edit pool, edit handles, class)
+    proof one_spare_group_fewer(before, pool, class)
   }
 
+  proof spare_pages_are_never_negative(pool)
+  proof prefixes_keep_the_fullest(was, pool)
   released
 }
 

@@ -302,6 +302,14 @@ pub fn Store.compact(edit self) -> ignorable Size {
 // spare, and returns how many pages it released. Each time, it empties the group that has the
 // fewest blobs for each of its pages. It takes no new pages, and every handle stays valid.
 pub fn Store.compact_in_part(edit self, wanted: PageCount) -> ignorable Size {
+  spec was = old self
+
+  claim result == was.pages() - @pages()
+  claim result == was.reclaimable_pages() - @reclaimable_pages()
+  claim min(wanted, was.reclaimable_pages()) <= result < wanted + layout.longest_group
+  claim if wanted == 0 { identical(self, was) }
+  claim every handle: Handle { @blob(handle) == was.blob(handle) }
+  claim @pool.kept_the_fullest(was.pool) and @only_moved_released_groups(was)
   claim never uses group.Group.new
   claim never allocates
 
@@ -329,6 +337,15 @@ pub spec fn Store.has_issued(self, handle: Handle) -> Bool { @handles.has_issued
 // Whether every other handle leads to just what it did.
 pub spec fn Store.differs_only_in(self, handle: Handle, was: Store) -> Bool {
   every other: Handle { other == handle or @blob(other) == was.blob(other) }
+}
+
+// Whether each blob is where it was, unless its group has been released.
+spec fn Store.only_moved_released_groups(self, was: Store) -> Bool {
+  every owner: u32 {
+    if was.handles.place_of(owner) is some(from) and @pool.used(from.group) is not none {
+      @handles.place_of(owner) == from
+    }
+  }
 }
 
 spec fn Store.max_group_pages(self) -> GroupLength { @pool.classes.max_group_pages }

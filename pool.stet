@@ -154,8 +154,25 @@ pub fn Pool.reclaimable_pages(self) -> Size {
 // Of the classes that can spare a group, returns the one whose sparsest group has the fewest blobs
 // for each of its pages. On a tie, it's the one with smaller slots.
 pub fn Pool.cheapest_class(self) -> Size? {
+  claim if result is some(class) {
+    class < @rankings.size
+      and @rankings[class].surplus() > 0
+      and @rankings[class].order.last() is some(id)
+      and @is_cheapest(id)
+  } else {
+    @spare_pages(@rankings.size) == 0
+  }
+
   var cheapest: Size? = none
   for class, ranking in @rankings {
+    invariant if cheapest is some(best) {
+      best < class and @rankings[best].surplus() > 0 and every other in 0..class {
+        @rankings[other].surplus() == 0 or not @sparsest_cost(other).is_below(@sparsest_cost(best))
+      }
+    } else {
+      @spare_pages(class) == 0 and every other in 0..class { @rankings[other].surplus() == 0 }
+    }
+
     if ranking.spare_groups() == 0 { continue }
     if cheapest is some(best) and not @is_cheaper(class, best) { continue }
     cheapest = class
@@ -165,6 +182,10 @@ pub fn Pool.cheapest_class(self) -> Size? {
 }
 
 fn Pool.is_cheaper(self, class: Size, other: Size) -> Bool {
+  proved require class < @rankings.size and @rankings[class].order.size > 0
+  proved require other < @rankings.size and @rankings[other].order.size > 0
+  claim result == @sparsest_cost(class).is_below(@sparsest_cost(other))
+
   a = @classes.layouts[class]
   b = @classes.layouts[other]
 
@@ -176,6 +197,7 @@ fn Pool.is_cheaper(self, class: Size, other: Size) -> Bool {
 // Returns how many blobs a class's sparsest group has.
 fn Pool.fewest_blobs(self, class: Size) -> Size {
   proved require class < @rankings.size and @rankings[class].order.size > 0
+  claim result == @sparsest_cost(class).blobs
 
   id = @rankings[class].order.last() else never
   :held(group) = @groups[Int(id)] else never
@@ -345,6 +367,37 @@ pub spec fn Pool.spare_pages(self, classes: Int) -> Int {
   )
 }
 
+// What it takes to empty a group.
+spec data Cost { blobs: Int, layout: Layout }
+
+// Whether it has fewer blobs for each page, or as many in smaller slots. Every group length divides
+// 840, so the fractions are exact.
+spec fn Cost.is_below(self, other: Cost) -> Bool {
+  @blobs_per_840_pages() < other.blobs_per_840_pages()
+    or (@blobs_per_840_pages() == other.blobs_per_840_pages()
+      and @layout.slot_size < other.layout.slot_size)
+}
+
+spec fn Cost.blobs_per_840_pages(self) -> Int { @blobs * (840 / @layout.pages) }
+
+spec fn Pool.sparsest_cost(self, class: Int) -> Cost {
+  require 0 <= class < @rankings.size
+
+  Cost { blobs: @rankings[class].counts.last() else 0, layout: @classes.layouts[class] }
+}
+
+// Whether this group's layout can spare one, and no group of such a layout costs less to empty.
+pub spec fn Pool.is_cheapest(self, id: GroupId) -> Bool {
+  @group_at(id) is some(chosen) and @spare_groups(chosen.layout) > 0 and every other: GroupId {
+    if @group_at(other) is some(group) and @spare_groups(group.layout) > 0 {
+      not Cost { blobs: group.used, layout: group.layout }.is_below(Cost {
+        blobs: chosen.used,
+        layout: chosen.layout,
+      })
+    }
+  }
+}
+
 pub spec fn Pool.is_compact(self) -> Bool {
   every id: GroupId {
     if @group_at(id) is some(group) { @spare_groups(group.layout) == 0 }
@@ -389,4 +442,45 @@ pub proof fn pages_need_blobs(pool: Pool) {
 
   claim pool.pages <= pool.blob_count() * longest_group
   claim pool.blob_count() <= pool.pages * most_slots
+}
+
+pub proof fn spare_pages_are_never_negative(pool: Pool) {
+  claim pool.spare_pages(pool.rankings.size) >= 0
+
+  prove every class, layout in pool.classes.layouts {
+    pool.spare_groups(layout) == pool.rankings[class].surplus() and pool.spare_groups(layout) >= 0
+  }
+}
+
+// Releasing a spare group of one class leaves the others with as many to spare.
+pub proof fn one_spare_group_fewer(before: Pool, after: Pool, class: Size) {
+  spec layouts = before.classes.layouts
+
+  require class < before.rankings.size and after.only_changed_class(class, before)
+  require after.rankings[class].surplus() == before.rankings[class].surplus() - 1
+
+  claim after.spare_pages(after.rankings.size)
+    == before.spare_pages(before.rankings.size) - layouts[class].pages
+
+  prove every other, layout in layouts {
+    before.spare_groups(layout) == before.rankings[other].surplus()
+      and after.spare_groups(layout) == after.rankings[other].surplus()
+  }
+
+  sum_differs_at(
+    layouts,
+    class,
+    layout => before.spare_groups(layout) * layout.pages,
+    layout => after.spare_groups(layout) * layout.pages,
+  )
+}
+
+// The rankings are sorted, so cutting their ends off drops the sparsest groups.
+pub proof fn prefixes_keep_the_fullest(before: Pool, after: Pool) {
+  require identical(after.classes, before.classes)
+  require every class, ranking in after.rankings {
+    ranking.order.is_prefix_of(before.rankings[class].order)
+  }
+
+  claim after.kept_the_fullest(before)
 }
