@@ -3,7 +3,8 @@
 import ./handles { HandleTable }
 import ./layout { longest_group }
 import ./pool {
-  Place, Pool, one_spare_group_fewer, prefixes_keep_the_fullest, spare_pages_are_never_negative,
+  Place, Pool, full_classes_stay_full, one_spare_group_fewer, prefixes_keep_the_fullest,
+  spare_pages_are_never_negative,
 }
 import ./ranking { GroupId }
 
@@ -50,6 +51,7 @@ pub fn compact_in_part(edit pool: Pool, edit handles: HandleTable, wanted: Int) 
   claim result == was.pages - pool.pages and result == spare - pool.spare_pages(pool.rankings.size)
   claim min(wanted, spare) <= result <= spare and result < max(wanted + longest_group, 1)
   claim if wanted <= 0 { identical(pool, was) and identical(handles, old handles) }
+  claim pool.has_no_new_room(was)
 
   // It only empties a group while it's still short, and then always the cheapest.
   claim before empty_sparsest(now, _, class) {
@@ -65,6 +67,7 @@ pub fn compact_in_part(edit pool: Pool, edit handles: HandleTable, wanted: Int) 
     invariant released == spare - pool.spare_pages(pool.rankings.size)
     invariant every class, ranking in pool.rankings {
       ranking.order.is_prefix_of(was.rankings[class].order)
+        and (was.rankings[class].surplus() > 0 or identical(ranking, was.rankings[class]))
     }
 
     invariant if wanted <= 0 { identical(pool, was) and identical(handles, old handles) }
@@ -77,6 +80,7 @@ pub fn compact_in_part(edit pool: Pool, edit handles: HandleTable, wanted: Int) 
   }
 
   proof spare_pages_are_never_negative(pool)
+  proof full_classes_stay_full(was, pool)
   proof prefixes_keep_the_fullest(was, pool)
   released
 }

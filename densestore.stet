@@ -47,7 +47,8 @@ pub unique type Store {
   claim @blob_count == @handles.live_count() and @blob_count == @pool.blob_count()
   claim @stored_bytes == @handles.live_bytes()
 
-  // No call brings a removed blob's handle back to life, or changes the store's limits.
+  // No call brings a removed blob's handle back to life, or changes how long a group can be or how
+  // many handles there are.
   claim every pub method {
     @max_group_pages() == (old self).max_group_pages()
       and @handles.capacity == old @handles.capacity
@@ -56,6 +57,11 @@ pub unique type Store {
           @has_issued(handle) and ((old self).blob(handle) is not none or @blob(handle) is none)
         }
       }
+  }
+
+  // Only these two calls change the limit on pages.
+  claim every pub method except [set_page_limit, lift_page_limit] {
+    @page_limit() == (old self).page_limit()
   }
 
 // `full` holds how many pages short the store would still be after a whole compaction.
@@ -98,6 +104,7 @@ pub fn layout_for(size: BlobSize, max_group_pages: GroupLength = layout.longest_
 // at least one whole group, so a store of a few megabytes is smaller with shorter ones.
 pub fn Store.new(max_group_pages: GroupLength = layout.longest_group) -> Store {
   claim result.pages() == 0 and result.blob_count == 0 and result.stored_bytes == 0
+  claim result.page_limit() is none
   claim result.max_group_pages() == max_group_pages and result.handles.capacity == (1 << 32) - 1
   claim every handle: Handle {
     result.blob(handle) is none and not result.has_issued(handle)
@@ -120,6 +127,7 @@ pub fn Store.pages(self) -> Size {
 
 // Returns the most pages that the store may hold, or none if it has no limit.
 pub fn Store.page_limit(self) -> PageCount? {
+  claim if result is some(limit) { @pages() <= limit }
   claim never allocates
 
   @pool.limit
@@ -128,6 +136,22 @@ pub fn Store.page_limit(self) -> PageCount? {
 // Limits the pages that the store may hold. If it holds more now, it compacts in part by the
 // excess. If even a whole compaction wouldn't be enough, it fails and changes nothing.
 pub fn Store.set_page_limit(edit self, limit: PageCount) fails LimitTooLow {
+  spec was = old self
+
+  claim fails == (was.fewest_pages() > limit)
+  claim if fails LimitTooLow { short } {
+    short == was.fewest_pages() - limit and identical(self, was)
+  }
+
+  claim if succeeds { @page_limit() == limit and @pages() <= limit }
+  claim every handle: Handle { @blob(handle) == was.blob(handle) }
+  claim @fewest_pages() == was.fewest_pages()
+
+  // It only compacts in part, and only by the excess.
+  claim if was.pages() <= limit { @pages() == was.pages() and identical(@handles, was.handles) }
+  claim if was.pages() > limit { @pages() > limit - layout.longest_group }
+  claim before Store.compact_in_part(_, wanted) { wanted == was.pages() - limit }
+  claim never uses group.Group.new
   claim never allocates
 
   excess = @pool.pages - limit
@@ -141,6 +165,8 @@ pub fn Store.set_page_limit(edit self, limit: PageCount) fails LimitTooLow {
 }
 
 pub fn Store.lift_page_limit(edit self) {
+  claim @page_limit() is none and @pages() == (old self).pages()
+  claim every handle: Handle { @blob(handle) == (old self).blob(handle) }
   claim never allocates
 
   @pool.set_limit(none)
@@ -149,8 +175,10 @@ pub fn Store.lift_page_limit(edit self) {
 // Returns how many pages short a put of this size would be. That's 0 if there's room, or if
 // compacting would make it.
 pub fn Store.pages_short(self, size: BlobSize) -> Size {
+  claim result == @short_for(size)
   claim never allocates
 
+  proof pool.spare_pages_are_never_negative(@pool)
   excess = @pool.excess_for(size)
   if excess == 0 { 0 } else { @shortfall(excess) }
 }
@@ -173,17 +201,36 @@ pub fn Store.put(edit self, blob: [u8]) -> Handle fails PutError {
     @blob_count == was.blob_count + 1 and @stored_bytes == was.stored_bytes + blob.size
   }
 
-  // It goes into the fullest group that has room, and pages are only taken if there's none.
+  // It goes into the fullest group that has room, and pages are only taken if there's none. Nothing
+  // is released or moved unless those would go over the limit, and then only enough.
   claim if succeeds {
     shape = was.layout_of(blob.size)
+    excess = was.pool.excess(shape)
+    released = was.pages() + (if was.pool.has_room(shape) { 0 } else { shape.pages }) - @pages()
     @group_of(result) is some(group)
       and was.pool.none_with_room_is_fuller(group, shape)
-      and @pages() == was.pages() + if was.pool.has_room(shape) { 0 } else { shape.pages }
+      and if excess == 0 {
+        released == 0 and @handles.differs_only_in(result.owner(), was.handles)
+      } else {
+        excess <= released < excess + layout.longest_group
+      }
   }
 
-  claim fails == (blob.size > page_size or was.handles.is_used_up())
+  claim before Store.compact_in_part(_, wanted) {
+    blob.size <= page_size and wanted == was.pool.excess(was.layout_of(blob.size))
+  }
+
+  claim fails == (blob.size > page_size or was.handles.is_used_up() or was.short_for(blob.size) > 0)
   claim if blob.size > page_size { fails :too_large(size) and size == blob.size }
   claim if fails :too_large(_) { blob.size > page_size }
+  claim if fails :out_of_handles { was.handles.is_used_up() }
+  claim if fails :full(short) {
+    blob.size <= page_size
+      and not was.handles.is_used_up()
+      and short == was.short_for(blob.size)
+      and short > 0
+  }
+
   claim if fails { identical(self, was) }
 
   owner = @make_room(blob.size)
@@ -310,6 +357,7 @@ pub fn Store.compact_in_part(edit self, wanted: PageCount) -> ignorable Size {
   claim if wanted == 0 { identical(self, was) }
   claim every handle: Handle { @blob(handle) == was.blob(handle) }
   claim @pool.kept_the_fullest(was.pool) and @only_moved_released_groups(was)
+  claim @pool.has_no_new_room(was.pool)
   claim never uses group.Group.new
   claim never allocates
 
@@ -352,6 +400,17 @@ spec fn Store.max_group_pages(self) -> GroupLength { @pool.classes.max_group_pag
 
 spec fn Store.layout_of(self, size: BlobSize) -> Layout {
   layout.layout_for(size, @max_group_pages())
+}
+
+// The pages that a whole compaction would leave.
+pub spec fn Store.fewest_pages(self) -> Int { @pool.pages - @pool.spare_pages(@pool.rankings.size) }
+
+// How many pages short a put is: those that a compaction would leave, plus the new group's, less
+// the limit.
+spec fn Store.short_for(self, size: BlobSize) -> Int {
+  shape = @layout_of(size)
+  limit = @pool.limit else return 0
+  if @pool.has_room(shape) { 0 } else { max(@fewest_pages() + shape.pages - limit, 0) }
 }
 
 spec fn Store.group_of(self, handle: Handle) -> GroupId? { @handles.get(handle)?.place().group }

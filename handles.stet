@@ -192,6 +192,7 @@ pub spec fn HandleTable.differs_only_in(self, index: u32, was: HandleTable) -> B
 // Whether nothing has changed but where the blobs are.
 pub spec fn HandleTable.only_moved_since(self, was: HandleTable) -> Bool {
   @capacity == was.capacity
+    and @first_vacant() == was.first_vacant()
     and @live_count() == was.live_count()
     and @live_bytes() == was.live_bytes()
     and every index: u32 {

@@ -24,6 +24,9 @@ pub type Pool {
 }
   claim @pages == @groups.sum(cell => cell.group()?.page_count() else 0)
 
+  // Only add_group takes pages, and this has to hold as soon as it has.
+  claim if @limit is some(limit) { @pages <= limit }
+
   // The links go back through every vacant id, and through none twice.
   claim @last_vacated == @vacant_ids.last()
   claim every i, id in @vacant_ids {
@@ -66,6 +69,7 @@ pub type Pool {
 
 pub fn Pool.new(max_group_pages: GroupLength) -> Pool {
   claim result.classes.max_group_pages == max_group_pages
+  claim result.limit is none
   claim result.pages == 0 and result.blob_count() == 0 and result.has_no_empty_group()
   claim every place: Place { result.content(place) is none }
 
@@ -74,10 +78,16 @@ pub fn Pool.new(max_group_pages: GroupLength) -> Pool {
   Pool { classes, rankings, groups: [] }
 }
 
-pub fn Pool.set_limit(edit self, limit: PageCount?) { @limit = limit }
+pub fn Pool.set_limit(edit self, limit: PageCount?) {
+  proved require if limit is some(most) { @pages <= most }
+
+  @limit = limit
+}
 
 // Returns how many pages over the limit the pool would go, if it stored a blob of this size now.
 pub fn Pool.excess_for(self, size: BlobSize) -> Size {
+  claim result == @excess(layout_for(size, @classes.max_group_pages))
+
   limit = @limit else return 0
   class = @classes.class_for(size)
   if @rankings[class].fullest_with_room() is not none { return 0 }
@@ -92,6 +102,8 @@ pub fn Pool.store(edit self, blob: [u8], owner: u32) -> Place {
   spec layout = layout_for(blob.size, was.classes.max_group_pages)
 
   proved require @has_no_empty_group() and @blob_count() < u32.max_value()
+  proved require @classes.layouts.get(@classes.class_of(blob.size)) is some(shape)
+    and @excess(shape) == 0
   claim was.content(result) is none and @differs_only_in(result, was)
   claim @content(result) is some(content)
     and content.owner == owner
@@ -285,6 +297,7 @@ fn Pool.add_group(edit self, class: Size) -> GroupId {
 
   proved require class < @rankings.size and @rankings[class].next_to_fill() is none
   proved require @has_no_empty_group() and @blob_count() < u32.max_value()
+  proved require if @limit is some(limit) { @pages + @classes.layouts[class].pages <= limit }
   claim @rankings[class].next_to_fill() == result and was.used(result) is none
   claim every id: GroupId {
     @used(id) == if id == result { 0 } else { was.used(id) }
@@ -346,6 +359,17 @@ pub spec fn Pool.has_no_new_group(self, was: Pool) -> Bool {
 
 pub spec fn Pool.has_room(self, layout: Layout) -> Bool {
   any id: GroupId { @has_room_in(id, layout) }
+}
+
+// Whether each layout that had no room still has none.
+pub spec fn Pool.has_no_new_room(self, was: Pool) -> Bool {
+  every layout in was.classes.layouts { was.has_room(layout) or not @has_room(layout) }
+}
+
+// How many pages over the limit it would go, if it stored a blob in this layout.
+pub spec fn Pool.excess(self, layout: Layout) -> Int {
+  limit = @limit else return 0
+  if @has_room(layout) { 0 } else { max(@pages + layout.pages - limit, 0) }
 }
 
 // A group that isn't there yet counts as empty.
@@ -483,4 +507,30 @@ pub proof fn prefixes_keep_the_fullest(before: Pool, after: Pool) {
   }
 
   claim after.kept_the_fullest(before)
+}
+
+// A class with no room has no group to spare, so a compaction passes it by.
+pub proof fn full_classes_stay_full(before: Pool, after: Pool) {
+  require identical(after.classes, before.classes)
+  require every class, ranking in before.rankings {
+    ranking.surplus() > 0 or identical(after.rankings[class], ranking)
+  }
+
+  claim after.has_no_new_room(before)
+
+  prove every class, layout in before.classes.layouts {
+    before.has_room(layout) or not after.has_room(layout)
+  } by {
+    room_is_ranked(before, class)
+    room_is_ranked(after, class)
+  }
+}
+
+proof fn room_is_ranked(pool: Pool, class: Size) {
+  require class < pool.rankings.size
+
+  spec ranking = pool.rankings[class]
+
+  claim pool.has_room(pool.classes.layouts[class]) == (ranking.next_to_fill() is not none)
+  claim ranking.next_to_fill() is not none or ranking.surplus() == 0
 }
