@@ -16,7 +16,7 @@ pub fn compact(edit pool: Pool, edit handles: HandleTable) -> Size {
   claim keeps_blobs(pool, handles, was, old handles)
   claim result == was.pages - pool.pages and result == was.spare_pages(was.rankings.size)
   claim pool.is_compact() and pool.kept_the_fullest(was)
-  claim pool.spare_pages(pool.rankings.size) == 0
+  claim pool.spare_pages(pool.rankings.size) == 0 and pool.has_no_new_room(was)
 
   var released: Size = 0
   for class in 0..pool.rankings.size {
@@ -24,7 +24,9 @@ pub fn compact(edit pool: Pool, edit handles: HandleTable) -> Size {
     invariant released == was.pages - pool.pages and released == was.spare_pages(class)
     invariant every other, ranking in pool.rankings {
       if other < class {
-        ranking.surplus() == 0 and ranking.order.is_prefix_of(was.rankings[other].order)
+        ranking.surplus() == 0
+          and ranking.order.is_prefix_of(was.rankings[other].order)
+          and (was.rankings[other].surplus() > 0 or identical(ranking, was.rankings[other]))
       } else {
         identical(ranking, was.rankings[other])
       }
@@ -37,6 +39,7 @@ pub fn compact(edit pool: Pool, edit handles: HandleTable) -> Size {
     pool.rankings[class].surplus() == 0 and pool.spare_groups(layout) == 0
   }
 
+  proof full_classes_stay_full(was, pool)
   released
 }
 
@@ -93,6 +96,7 @@ fn compact_class(edit pool: Pool, edit handles: HandleTable, class: Size) -> Siz
   claim result == was.pages - pool.pages
   claim result == was.rankings[class].surplus() * was.classes.layouts[class].pages
   claim pool.rankings[class].surplus() == 0
+  claim was.rankings[class].surplus() > 0 or identical(pool.rankings[class], was.rankings[class])
   claim pool.rankings[class].order.is_prefix_of(was.rankings[class].order)
 
   var released: Size = 0

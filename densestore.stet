@@ -9,6 +9,7 @@ pub module
 // memory, so each call that has no need to allocate also claims that it never does.
 must not panic
 
+import cost
 import ./compaction
 import ./group
 import ./handles { HandleTable }
@@ -165,7 +166,7 @@ pub fn Store.set_page_limit(edit self, limit: PageCount) fails LimitTooLow {
 }
 
 pub fn Store.lift_page_limit(edit self) {
-  claim @page_limit() is none and @pages() == (old self).pages()
+  claim @page_limit() is none and @pages() == (old self).pages() and @has_no_new_room(old self)
   claim every handle: Handle { @blob(handle) == (old self).blob(handle) }
   claim never allocates
 
@@ -176,6 +177,7 @@ pub fn Store.lift_page_limit(edit self) {
 // compacting would make it.
 pub fn Store.pages_short(self, size: BlobSize) -> Size {
   claim result == @short_for(size)
+  claim cost.steps() <= 256
   claim never allocates
 
   proof pool.spare_pages_are_never_negative(@pool)
@@ -330,7 +332,7 @@ pub fn Store.compact(edit self) -> ignorable Size {
   claim result == (old self).reclaimable_pages()
   claim every handle: Handle { @blob(handle) == (old self).blob(handle) }
   claim @pool.is_compact() and @pool.kept_the_fullest(old @pool)
-  claim @reclaimable_pages() == 0
+  claim @reclaimable_pages() == 0 and @has_no_new_room(old self)
 
   // It only moves the blobs of the groups that it releases.
   claim every owner: u32 {
@@ -357,7 +359,7 @@ pub fn Store.compact_in_part(edit self, wanted: PageCount) -> ignorable Size {
   claim if wanted == 0 { identical(self, was) }
   claim every handle: Handle { @blob(handle) == was.blob(handle) }
   claim @pool.kept_the_fullest(was.pool) and @only_moved_released_groups(was)
-  claim @pool.has_no_new_room(was.pool)
+  claim @has_no_new_room(was)
   claim never uses group.Group.new
   claim never allocates
 
@@ -402,8 +404,15 @@ spec fn Store.layout_of(self, size: BlobSize) -> Layout {
   layout.layout_for(size, @max_group_pages())
 }
 
+// Whether each size that had no free slot still has none.
+spec fn Store.has_no_new_room(self, was: Store) -> Bool {
+  every size: BlobSize {
+    was.pool.has_room(was.layout_of(size)) or not @pool.has_room(was.layout_of(size))
+  }
+}
+
 // The pages that a whole compaction would leave.
-pub spec fn Store.fewest_pages(self) -> Int { @pool.pages - @pool.spare_pages(@pool.rankings.size) }
+spec fn Store.fewest_pages(self) -> Int { @pool.pages - @pool.spare_pages(@pool.rankings.size) }
 
 // How many pages short a put is: those that a compaction would leave, plus the new group's, less
 // the limit.

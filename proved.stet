@@ -1,9 +1,15 @@
 // Rules about whole histories of calls, as a caller sees them. This file is only here for its
 // proofs, and the package's users can't import it.
 
-import ./densestore { Handle, Store }
+import ./densestore { Handle, PageCount, Store }
 
-pub type Call = put(List<u8>) | remove(Handle) | compact
+pub type Call =
+  | put(List<u8>)
+  | remove(Handle)
+  | compact
+  | compact_in_part(PageCount)
+  | set_page_limit(PageCount)
+  | lift_page_limit
 
 // A blob comes back byte for byte, after any calls that don't remove it.
 pub fn read_back_later(edit store: Store, blob: [u8], calls: [Call]) -> List<u8>? {
@@ -34,6 +40,48 @@ pub fn is_ever_revived(edit store: Store, handle: Handle, calls: [Call]) -> Bool
   store.get(handle) is not none or store.size_of(handle) is not none or store.remove(handle)
 }
 
+// Once a limit is set, the store stays within it until it's set again or lifted.
+pub fn pages_later(edit store: Store, limit: PageCount, calls: [Call]) -> Size {
+  claim if succeeds { result <= limit }
+
+  store.set_page_limit(limit)
+  for call in calls {
+    invariant store.page_limit() == limit
+
+    if call is :set_page_limit(_) | :lift_page_limit { continue }
+    _ = make(edit store, call)
+  }
+
+  store.pages()
+}
+
+// If a limit is refused, a whole compaction really does leave the store that many pages over it.
+pub fn is_limit_wrongly_refused(edit store: Store, limit: PageCount) -> Bool {
+  claim not result
+
+  store.set_page_limit(limit) catch refusal {
+    store.compact()
+    return refusal.short == 0 or store.pages() - limit != refusal.short
+  }
+
+  false
+}
+
+// If a put is full, then compacting and putting it with no limit really does go that far over.
+pub fn is_put_wrongly_refused(edit store: Store, blob: [u8]) -> Bool {
+  claim if succeeds { not result }
+
+  _ = store.put(blob) catch :full(short) {
+    limit = store.page_limit() else return true
+    store.compact()
+    store.lift_page_limit()
+    _ = store.put(blob)
+    return short == 0 or store.pages() - limit != short
+  }
+
+  false
+}
+
 // Returns the new handle, if the call stored a blob.
 fn make(edit store: Store, call: Call) -> Handle? {
   claim every handle: Handle {
@@ -46,6 +94,9 @@ fn make(edit store: Store, call: Call) -> Handle? {
     :put(blob) => return store.put(blob) catch _ { return none }
     :remove(handle) => _ = store.remove(handle)
     :compact => store.compact()
+    :compact_in_part(wanted) => store.compact_in_part(wanted)
+    :set_page_limit(limit) => store.set_page_limit(limit) catch _ {}
+    :lift_page_limit => store.lift_page_limit()
   }
 
   none
