@@ -1,7 +1,7 @@
 #!/bin/sh
 # Adds the package to a program that says `must not panic`, as a kernel would, and proves that
 # program. The package's own proofs can pass while this fails, if a `proved require` calls ordinary
-# code. Run it from the package's folder. It takes about a minute.
+# code. Run it from the package's folder. It takes a few minutes.
 set -e
 
 package=$PWD
@@ -20,7 +20,10 @@ fn main() {
   var store = Store.new(), buffer = [u8(0); page_size]
   handle = store.put("tern")
   Console.print("{store.pages()} of {layout_for(4).pages}, {store.reclaimable_pages()} to spare")
-  Console.print("{store.compact()} released")
+  Console.print("{store.compact_in_part(1)} and {store.compact()} released")
+  store.set_page_limit(1)
+  Console.print("{store.pages_short(page_size)} short of {store.page_limit() else 0}")
+  store.lift_page_limit()
   Console.print("{store.read_into(handle, edit buffer) == store.size_of(handle)}")
   Console.print("{store.get(handle) is not none} {store.remove(handle)}")
 }
