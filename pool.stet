@@ -525,7 +525,6 @@ pub proof fn full_classes_stay_full(before: Pool, after: Pool) {
     before.has_room(layout) or not after.has_room(layout)
   } by {
     room_is_ranked(before, class)
-    room_is_ranked(after, class)
   }
 }
 
