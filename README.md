@@ -40,8 +40,45 @@ fn main() {
 
 Use a handle only with the store that it came from, since another may read it as one of its own. demo/main.stet is a longer example: `stet build demo/main.stet -o tmp/demo && tmp/demo`.
 
+## Living at a limit
+Pages come from the program's heap, and a limit is how you bound them. It counts `pages()`, and not the store's tables. When a `put` needs a new group that would go over, the store first compacts in part by the excess. If even a whole compaction wouldn't be enough, the `put` fails and changes nothing, and it's up to you what to remove.
+
+```stet
+import me/densestore { Handle, PutError, Store }
+
+// Stores a blob, removing the oldest ones for as long as the store is full.
+fn put_newest(edit store: Store, edit handles: Deque<Handle>, blob: [u8]) {
+  loop {
+    handle = store.put(blob) catch :full(short) {
+      oldest = handles.pop_front() else fail PutError.full(short)
+      _ = store.remove(oldest)
+      continue
+    }
+
+    handles.push_back(handle)
+    return
+  }
+}
+
+fn main() {
+  var store = Store.new(), handles = Deque<Handle>()
+  store.set_page_limit(16)
+  for n in 0..100 { put_newest(edit store, edit handles, [u8(n); 2100]) }
+  Console.print("{store.blob_count} blobs in {store.pages()} pages")  // 30 blobs in 16 pages
+
+  // This size needs a group of its own, so a whole group's worth of old blobs has to go.
+  Console.print("{store.pages_short(2900)} pages short")  // 5 pages short
+  put_newest(edit store, edit handles, [u8(0); 2900])
+  Console.print("{store.blob_count} blobs in {store.pages()} pages")  // 16 blobs in 13 pages
+}
+```
+
+Keep the limit at least as large as `max_group_pages`. A size whose group is longer than the limit never fits, so this loop would remove every blob and then fail.
+
+Compacting in part looks at the sparsest group of each size whose blobs fit in one group fewer. It empties the one with the fewest blobs for each of its pages, or on a tie the one with smaller slots, and then looks again. It releases whole groups, so it may give back up to seven pages more than it needs to.
+
 ## Speed and memory
-Putting, reading and removing take constant time, apart from the occasional growth of a table. `compact` takes time for each blob that it moves. These are one machine's times for a million blobs of about 1,500 bytes, where most of the time goes on cache misses. To repeat them, run `stet build bench/main.stet -o tmp/bench && tmp/bench 1048576`.
+Putting, reading and removing take constant time, apart from the occasional growth of a table. Compacting takes time for each blob that it moves, whether you ask for it or the limit does. These are one machine's times for a million blobs of about 1,500 bytes, where most of the time goes on cache misses. To repeat them, run `stet build bench/main.stet -o tmp/bench && tmp/bench 1048576`.
 
 | | Store | A separate allocation for each blob |
 |-|-|-|
@@ -52,6 +89,8 @@ Putting, reading and removing take constant time, apart from the occasional grow
 
 On a first run, while the system was still supplying fresh memory, a put took about 1,100 ns.
 
+On a machine where that compaction took 105 ms, compacting in part by ten pages took 8 µs, a put of a whole page that had to make room took 2 µs on average, and a put that was refused took 370 ns.
+
 Those blobs fill 98% of the pages. After half are removed at random they fill 53%, and after a compaction 98% again.
 
 - Each size in use keeps at least one group, and one of each comes to 591 pages. So a store of a few megabytes is smaller with `Store.new(4)`, where that's 175.
@@ -60,26 +99,32 @@ Those blobs fill 98% of the pages. After half are removed at random they fill 53
 
 ## What's proved
 These hold for every store, after any calls. The claims are in densestore.stet, and those about whole histories are in proved.stet.
-- **Every blob returns byte for byte** until it's removed, even if it's split between two pages. `put` and `remove` leave every other blob as it was, and `compact` leaves them all.
+- **Every blob returns byte for byte** until it's removed, even if it's split between two pages. `put` and `remove` leave every other blob as it was. Compacting, in whole or in part, and setting or lifting the limit leave them all.
 - **A removed handle never reads or removes anything again,** and `put` never returns the same handle twice.
 - **`read_into`** returns none just if the blob is gone, and fails just if the buffer is too small. Otherwise it returns the blob's size and copies its bytes. It changes nothing else in the buffer, and never allocates. `get` and `size_of` agree with it.
-- **`put`** fails only if the blob is larger than a page, or if each of the 2^32 - 1 entries in the table of handles has a blob or has been retired, after holding 2^31 - 1 of them. A call that fails changes nothing, and nor does removing a blob that's gone.
+- **`put`** fails only if the blob is larger than a page, or if each of the 2^32 - 1 entries in the table of handles has a blob or has been retired, after holding 2^31 - 1 of them, or if the store is full. It reports the first of those that applies. A call that fails changes nothing, and nor does removing a blob that's gone.
 - **Each blob is in a group of the length that wastes least** for its rounded size, or the shortest of several that do. That's the layout which `layout_for` returns, and it has as many slots as fit.
 - **A new blob goes into the fullest group** of its layout that has room. `put` takes pages only if there's none, and then takes one group's. No empty group is ever kept.
 - **`compact` leaves each layout with as few groups as its blobs fit in.** It makes no new group, and releases none that was fuller than one it keeps of the same layout. It only moves the blobs of the groups that it releases, and each goes into the fullest group that has room.
 - **`compact` never increases `pages()`,** and returns exactly how much it fell, which is what `reclaimable_pages` said.
+- **The store never holds more pages than its limit,** even just after it has taken a group in the middle of a `put`. A new store has no limit, and only `set_page_limit` and `lift_page_limit` change it.
+- **A put is full, or a limit is refused, just if a whole compaction wouldn't make room.** The failure says exactly how many pages short it is, and `pages_short` gives the same number as `put`.
+- **A put or a new limit only compacts by the excess,** and moves no blob if there's none.
+- **`compact_in_part` stops as soon as it has enough,** and no sooner unless there's no group to spare. It returns exactly how much `pages()` fell. Each group that it empties is the one that the rule above picks, and it only moves those groups' blobs.
+- **The work doesn't grow with the store.** `pages_short`, and a put or a limit that's refused, take at most 256 steps, where a step is about one pass of a loop. Compacting in part takes no more than a fixed number for each page that it releases, though that bound is very loose.
 - **The counts are right.** `pages()` is the number of pages in the store's groups, and `blob_count` and `stored_bytes` are the number and total size of its blobs.
 - **No call panics.** A program that says `must not panic` can use the package. Many indexes and sums are still tested at run time, but none of those tests can fail.
-- **Of the calls above, only `Store.new`, `put` and `get` allocate.** So a program that has no memory left can still call `read_into`, `remove` and `compact`.
+- **Of the calls above, only `Store.new`, `put` and `get` allocate.** So a program that has no memory left can still make all the others. The part of `put` that can fail doesn't allocate either.
 
 The proofs stop here:
-- They don't cover running out of memory. Pages and tables come from the program's heap, and if `Store.new`, `put` or `get` finds it full, the program stops.
-- A size or a group length that's out of range is a bug in the caller. If its compiler can't rule that out, it's checked at run time where it's passed to `layout_for` or `Store.new`, and panics there.
+- They don't cover running out of memory. Pages and tables come from the program's heap, and if `Store.new`, `put` or `get` finds it exhausted, the program stops. A limit bounds the pages, but doesn't reserve them.
+- A size or a group length that's out of range, or a negative number of pages, is a bug in the caller. If its compiler can't rule that out, it's checked at run time where it's passed to `layout_for`, `Store.new`, `pages_short`, `compact_in_part` or `set_page_limit`, and panics there.
 - They count a page as released once it's in none of the store's groups. That its memory then goes back to the heap has only been measured by hand.
 - They don't tie a handle to its store. One from another store can't cause a panic, but it may read or remove a blob.
 
 ## What's only tested
-- That the store packs real sizes tightly. test/scale.sh checks the contents and density of a store of 262,144 blobs.
+- That the store packs real sizes tightly. test/scale.sh checks the contents and density of a store of 262,144 blobs, and runs one at its limit.
+- That a `put` which fails needs no memory from start to finish.
 - That a page is 4,096 bytes, sizes are rounded to 16, and groups have up to 8 pages by default. The claims share those constants with the code.
 - The wording of the failures.
 
