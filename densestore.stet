@@ -152,6 +152,7 @@ pub fn Store.set_page_limit(edit self, limit: PageCount) fails LimitTooLow {
   claim if was.pages() <= limit { @pages() == was.pages() and identical(@handles, was.handles) }
   claim if was.pages() > limit { @pages() > limit - layout.longest_group }
   claim before Store.compact_in_part(_, wanted) { wanted == was.pages() - limit }
+  claim Store.compact_in_part.calls.size <= 1 and Store.compact never called
   claim cost.steps() <= compaction.steps_per_group * (was.pages() - @pages() + 2)
   claim if fails { cost.steps() <= 256 }
   claim never uses group.Group.new
@@ -223,6 +224,8 @@ pub fn Store.put(edit self, blob: [u8]) -> Handle fails PutError {
   claim before Store.compact_in_part(_, wanted) {
     blob.size <= page_size and wanted == was.pool.excess(was.layout_of(blob.size))
   }
+
+  claim Store.compact_in_part.calls.size <= 1 and Store.compact never called
 
   claim fails == (blob.size > page_size or was.handles.is_used_up() or was.short_for(blob.size) > 0)
   claim if blob.size > page_size { fails :too_large(size) and size == blob.size }
