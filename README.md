@@ -89,7 +89,7 @@ Putting, reading and removing take constant time, apart from the occasional grow
 
 On a first run, while the system was still supplying fresh memory, a put took about 1,100 ns.
 
-On a machine where that compaction took 105 ms, compacting in part by ten pages took 8 µs, a put of a whole page that had to make room took 2 µs on average, and a put that was refused took 370 ns.
+On a machine where that compaction took 105 ms, compacting in part by ten pages took 8 µs, a put of a whole page that had to make room took 2 µs on average, and a put that was refused took 370 ns. With 16,384 blobs, those were 6 µs, 2 µs and 360 ns.
 
 Those blobs fill 98% of the pages. After half are removed at random they fill 53%, and after a compaction 98% again.
 
@@ -111,7 +111,6 @@ These hold for every store, after any calls. The claims are in densestore.stet, 
 - **A put is full, or a limit is refused, just if a whole compaction wouldn't make room.** The failure says exactly how many pages short it is, and `pages_short` gives the same number as `put`.
 - **A put or a new limit only compacts by the excess,** and moves no blob if there's none.
 - **`compact_in_part` stops as soon as it has enough,** and no sooner unless there's no group to spare. It returns exactly how much `pages()` fell. Each group that it empties is the one that the rule above picks, and it only moves those groups' blobs.
-- **The work doesn't grow with the store.** `pages_short`, and a put or a limit that's refused, take at most 256 steps, where a step is about one pass of a loop. Compacting in part takes no more than a fixed number for each page that it releases, though that bound is very loose.
 - **The counts are right.** `pages()` is the number of pages in the store's groups, and `blob_count` and `stored_bytes` are the number and total size of its blobs.
 - **No call panics.** A program that says `must not panic` can use the package. Many indexes and sums are still tested at run time, but none of those tests can fail.
 - **Of the calls above, only `Store.new`, `put` and `get` allocate.** So a program that has no memory left can still make all the others. The part of `put` that can fail doesn't allocate either.
@@ -128,4 +127,4 @@ The proofs stop here:
 - That a page is 4,096 bytes, sizes are rounded to 16, and groups have up to 8 pages by default. The claims share those constants with the code.
 - The wording of the failures.
 
-The tests also run a store beside plain models, on generated steps and long random runs. They reach the failure for running out of handles with a smaller table. slow/no_panics.sh proves a program that adds the package and says `must not panic`. The times above are only measured.
+The tests also run a store beside plain models, on generated steps and long random runs. They reach the failure for running out of handles with a smaller table. slow/no_panics.sh proves a program that adds the package and says `must not panic`. The times above are only measured, and so is the fact that they don't depend on how much the store holds.

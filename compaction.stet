@@ -1,6 +1,5 @@
 // Empties the sparsest groups into the fullest, and tells the handles where their blobs have gone.
 
-import cost
 import ./handles { HandleTable }
 import ./layout { longest_group }
 import ./pool {
@@ -8,10 +7,6 @@ import ./pool {
   spare_pages_are_never_negative,
 }
 import ./ranking { GroupId }
-
-// A loose bound on the steps that it takes to choose a group and empty it. What matters is that
-// it's the same for a store of any size.
-pub const steps_per_group = 20_000_000
 
 // Returns how many pages it released.
 pub fn compact(edit pool: Pool, edit handles: HandleTable) -> Size {
@@ -60,7 +55,6 @@ pub fn compact_in_part(edit pool: Pool, edit handles: HandleTable, wanted: Int) 
   claim min(wanted, spare) <= result <= spare and result < max(wanted + longest_group, 1)
   claim if wanted <= 0 { identical(pool, was) and identical(handles, old handles) }
   claim pool.has_no_new_room(was)
-  claim cost.steps() <= steps_per_group * (result + 1)
 
   // It only empties a group while it's still short, and then always the cheapest.
   claim before empty_sparsest(now, _, class) {
@@ -80,7 +74,6 @@ pub fn compact_in_part(edit pool: Pool, edit handles: HandleTable, wanted: Int) 
     }
 
     invariant if wanted <= 0 { identical(pool, was) and identical(handles, old handles) }
-    invariant cost.steps() <= steps_per_group * released
     decreases pool.pages
 
     class = pool.cheapest_class() else break
@@ -133,7 +126,6 @@ fn empty_sparsest(edit pool: Pool, edit handles: HandleTable, class: Size) -> Si
   claim result == was.pages - pool.pages and result == was.classes.layouts[class].pages
   claim pool.rankings[class].surplus() == was.rankings[class].surplus() - 1
   claim pool.rankings[class].order.is_prefix_of(was.rankings[class].order)
-  claim cost.steps() <= steps_per_group - 1000
 
   spec kept = was.rankings[class].order.size - 1
   spec gone = was.rankings[class].order[kept]

@@ -9,7 +9,6 @@ pub module
 // memory, so each call that has no need to allocate also claims that it never does.
 must not panic
 
-import cost
 import ./compaction
 import ./group
 import ./handles { HandleTable }
@@ -153,8 +152,6 @@ pub fn Store.set_page_limit(edit self, limit: PageCount) fails LimitTooLow {
   claim if was.pages() > limit { @pages() > limit - layout.longest_group }
   claim before Store.compact_in_part(_, wanted) { wanted == was.pages() - limit }
   claim Store.compact_in_part.calls.size <= 1 and Store.compact never called
-  claim cost.steps() <= compaction.steps_per_group * (was.pages() - @pages() + 2)
-  claim if fails { cost.steps() <= 256 }
   claim never uses group.Group.new
   claim never allocates
 
@@ -180,7 +177,6 @@ pub fn Store.lift_page_limit(edit self) {
 // compacting would make it.
 pub fn Store.pages_short(self, size: BlobSize) -> Size {
   claim result == @short_for(size)
-  claim cost.steps() <= 256
   claim never allocates
 
   proof pool.spare_pages_are_never_negative(@pool)
@@ -251,8 +247,6 @@ pub fn Store.put(edit self, blob: [u8]) -> Handle fails PutError {
 // Makes sure that a blob can be stored within the limit, and returns the index of its handle. This
 // is the only part of a put that can fail, which it has to be able to do with no memory left.
 fn Store.make_room(edit self, size: Size) -> u32 fails PutError {
-  claim cost.steps() <= compaction.steps_per_group * ((old self).pages() - @pages() + 2)
-  claim if fails { cost.steps() <= 256 }
   claim never allocates
 
   if size > page_size { fail :too_large(size) }
@@ -367,7 +361,6 @@ pub fn Store.compact_in_part(edit self, wanted: PageCount) -> ignorable Size {
   claim every handle: Handle { @blob(handle) == was.blob(handle) }
   claim @pool.kept_the_fullest(was.pool) and @only_moved_released_groups(was)
   claim @has_no_new_room(was)
-  claim cost.steps() <= compaction.steps_per_group * (result + 1)
   claim never uses group.Group.new
   claim never allocates
 

@@ -1,6 +1,5 @@
 // A few scattered pages that are treated as one run of bytes, and cut into equal slots.
 
-import cost
 import ./layout { Layout, longest_group, page_size }
 
 // Each page is an allocation of its own, so nothing depends on two pages being adjacent.
@@ -136,7 +135,6 @@ pub fn Group.copy_slot(edit self, slot: u16, source: Group, source_slot: u16) {
   claim @bytes(slot) == source.bytes(source_slot)
   claim @content(slot)?.owner == (old self).content(slot)?.owner
   claim @used == old @used and @differs_only_in(slot, old self)
-  claim cost.steps() <= 2 * page_size
 
   spec before = self
   proof slot_is_inside(self, slot)

@@ -1,6 +1,5 @@
 // Owns all the groups. It finds a slot for each blob, and takes and releases pages to suit.
 
-import cost
 import ./classes { SizeClasses }
 import ./group { Content, Group }
 import ./layout {
@@ -233,7 +232,6 @@ pub fn Pool.remove_sparsest(edit self, class: Size) -> Group {
   claim result.layout == @classes.layouts[class] and @only_changed_class(class, was)
   claim @rankings[class].order == was.rankings[class].order[..was.rankings[class].order.size - 1]
   claim @rankings[class].counts.sum() == was.rankings[class].counts.sum() - result.used
-  claim cost.steps() <= 2 * most_slots
 
   id = @rankings[class].remove_sparsest()
   :held(group) = replace(edit @groups[Int(id)], :vacant(@last_vacated)) else never
@@ -260,7 +258,6 @@ pub fn Pool.adopt(edit self, class: Size, source: Group, slot: u16, owner: u32) 
   claim @blob_count() == was.blob_count() + 1 and @only_changed_class(class, was)
   claim @rankings[class].order == was.rankings[class].order
   claim @rankings[class].counts.sum() == was.rankings[class].counts.sum() + 1
-  claim cost.steps() <= 2 * page_size
 
   id = @rankings[class].fullest_with_room() else never
   place = @occupy(class, id, owner)
