@@ -6,9 +6,13 @@ import ./layout { BlobSize, page_size }
 import ./pool { Place, Pool }
 import ./ranking { GroupId }
 
-// An entry that reaches this generation is never used again, since starting over would revive its
-// old handles.
+// An entry that reaches this generation isn't used again in its epoch, since starting over would
+// revive its old handles.
 const last_generation: u32 = 0xffff_fffe
+
+// For the same reason, a table that reaches this epoch has no handles left. That takes centuries,
+// where a u32 could run out within hours.
+const last_epoch: u64 = 0xffff_ffff_ffff_ffff
 
 // The last u32 is left out, so that a count of blobs or groups fits in one too.
 pub const most_entries: u32 = 0xffff_ffff
@@ -17,7 +21,7 @@ pub const most_entries: u32 = 0xffff_ffff
 const no_entry = most_entries
 
 // Refers to a blob. Nothing ties it to one store, so use it only with the store that it came from.
-pub type Handle { index: u32, generation: u32 }
+pub type Handle { index: u32, generation: u32, epoch: u64 }
   claim @generation % 2 == 1
 
 pub Handle is Equal
@@ -39,8 +43,13 @@ pub type HandleTable {
   last_vacated: u32 = no_entry,
   vacant: ProofOnly<List<u32>> = proof_only([]),  // In the order that they were vacated.
   pub readonly capacity: u32,
+
+  // Dropping the entries forgets their generations, so it begins a new epoch. Starting the new ones
+  // above the highest generation would let one busy entry use up all the others.
+  epoch: u64 = 0,
 }
   claim @entries.size <= @capacity
+  claim @epoch < last_epoch or @entries.size == 0
   claim every entry in @entries {
     entry.generation <= last_generation and entry.size <= page_size
   }
@@ -70,7 +79,7 @@ pub fn HandleTable.next_index(self) -> u32? {
   claim if result is some(index) { @live(index) is none and @live_count() < @capacity }
 
   if @last_vacated != no_entry { return @last_vacated }
-  if @entries.size < @capacity { u32(@entries.size) } else { none }
+  if @entries.size < @capacity and @epoch < last_epoch { u32(@entries.size) } else { none }
 }
 
 pub fn HandleTable.insert(edit self, size: BlobSize, place: Place) -> Handle {
@@ -93,12 +102,13 @@ pub fn HandleTable.insert(edit self, size: BlobSize, place: Place) -> Handle {
 
   generation = @entries[index].generation + 1
   @entries[index] = Entry { generation, link: u32(place.group), slot: place.slot, size: u16(size) }
-  Handle { index, generation }
+  Handle { index, generation, epoch: @epoch }
 }
 
 pub fn HandleTable.get(self, handle: Handle) -> Entry? {
   claim if result is some(found) { @live(handle.owner()) == found }
 
+  if handle.epoch != @epoch { return none }
   entry = try @entries.get(handle.index)
   if entry.generation == handle.generation { entry } else { none }
 }
@@ -124,6 +134,12 @@ pub fn HandleTable.remove(edit self, handle: Handle) -> Entry? {
   }
 
   entry
+}
+
+// Removes every entry, and gives back the table's memory. No earlier handle is ever valid again.
+pub fn HandleTable.clear(edit self) {
+  if @entries.is_empty() { return }
+  self = HandleTable { capacity: @capacity, epoch: @epoch + 1 }
 }
 
 // Records that the blob of the entry at this index has moved.
@@ -160,7 +176,7 @@ pub spec fn HandleTable.generation(self, index: u32) -> Int {
 
 pub spec fn HandleTable.first_vacant(self) -> u32? {
   @vacant.last() else {
-    if @entries.size < @capacity { u32(@entries.size) } else { none }
+    if @entries.size < @capacity and not @has_no_epoch_left() { u32(@entries.size) } else { none }
   }
 }
 
@@ -172,26 +188,35 @@ pub spec fn HandleTable.live_bytes(self) -> Int {
   @entries.sum(entry => if entry.is_live() { entry.size } else { 0 })
 }
 
-// Whether this handle has been returned, even if its blob has been removed since.
+// Whether this handle has been returned, even if its blob has been removed since. Every handle of
+// an earlier epoch counts as returned.
 pub spec fn HandleTable.has_issued(self, handle: Handle) -> Bool {
-  handle.generation <= @generation(handle.index)
+  handle.epoch < @epoch
+    or (handle.epoch == @epoch and handle.generation <= @generation(handle.index))
 }
 
-// Whether every entry that there's room for has a blob, or has been retired.
+// This doesn't name last_epoch, so that it checks that constant too.
+pub spec fn HandleTable.has_no_epoch_left(self) -> Bool { @epoch == u64.max_value() }
+
+// Whether the epochs have run out, or every entry that there's room for has a blob or is retired.
 pub spec fn HandleTable.is_used_up(self) -> Bool {
-  @entries.size == @capacity and every entry in @entries { not entry.is_vacant() }
+  @has_no_epoch_left()
+    or (@entries.size == @capacity and every entry in @entries { not entry.is_vacant() })
 }
 
 // Whether no other entry has changed, and this one hasn't gone back or skipped a generation.
 pub spec fn HandleTable.differs_only_in(self, index: u32, was: HandleTable) -> Bool {
-  0 <= @generation(index) - was.generation(index) <= 1 and every other: u32 {
-    other == index or @entries.get(other) == was.entries.get(other)
-  }
+  @epoch == was.epoch
+    and 0 <= @generation(index) - was.generation(index) <= 1
+    and every other: u32 {
+      other == index or @entries.get(other) == was.entries.get(other)
+    }
 }
 
 // Whether nothing has changed but where the blobs are.
 pub spec fn HandleTable.only_moved_since(self, was: HandleTable) -> Bool {
   @capacity == was.capacity
+    and @epoch == was.epoch
     and @first_vacant() == was.first_vacant()
     and @live_count() == was.live_count()
     and @live_bytes() == was.live_bytes()
