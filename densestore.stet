@@ -325,6 +325,15 @@ pub fn Store.remove(edit self, handle: Handle) -> Bool {
   true
 }
 
+// Removes every blob, gives back the store's tables, and returns how many pages it released. The
+// store keeps its settings, and no earlier handle reads or removes anything again.
+pub fn Store.clear(edit self) -> ignorable Size {
+  @handles.clear()
+  @blob_count = 0
+  @stored_bytes = 0
+  @pool.clear()
+}
+
 // Empties sparse groups into fuller ones, until each size has as few groups as its blobs fit in,
 // and returns how many pages that released. It takes no new pages, and every handle stays valid.
 pub fn Store.compact(edit self) -> ignorable Size {

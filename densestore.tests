@@ -34,3 +34,12 @@ test "running out of handles comes before being full, and compacts nothing" {
   expect store.put([u8(1); 4097]) fails :too_large(4097)
   expect store.pages() == 3 and store.reclaimable_pages() == 1
 }
+
+test "emptying a store that's out of handles gives it as many as a new one has" {
+  var store = Store { pool: Pool.new(8), handles: HandleTable.new(2) }
+  for _ in 0..3 {
+    for _ in 0..2 { _ = store.put("tern") }
+    expect store.put("gull") fails :out_of_handles
+    expect store.clear() == 1
+  }
+}

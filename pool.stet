@@ -149,6 +149,17 @@ pub fn Pool.free(edit self, place: Place) {
   if used == 0 { _ = @remove_sparsest(class) }
 }
 
+// Releases every group, gives back the tables that grew with them, and returns how many pages that
+// released. It works in place, since Pool.new would need memory.
+pub fn Pool.clear(edit self) -> Size {
+  for edit ranking in @rankings { ranking.clear() }
+  @groups = []
+  @last_vacated = none
+  @vacant_ids = proof_only([])
+  @positions = []
+  replace(edit @pages, 0)
+}
+
 // Returns how many pages a compaction would release now.
 pub fn Pool.reclaimable_pages(self) -> Size {
   claim result == @spare_pages(@rankings.size)

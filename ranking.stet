@@ -119,6 +119,14 @@ pub fn Ranking.remove_sparsest(edit self) -> GroupId {
   @order.pop() else never
 }
 
+// Forgets every group, and gives back the memory of the order, which List.clear would keep.
+pub fn Ranking.clear(edit self) {
+  @order = []
+  @fuller_than.fill(0)
+  @blobs = 0
+  @counts = proof_only([])
+}
+
 // How many slots each group has.
 pub spec fn Ranking.slots(self) -> Int { @fuller_than.size }
 
