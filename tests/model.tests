@@ -147,6 +147,15 @@ fn Pair.compact_in_part(edit self, wanted: Int) {
   @check_groups(groups)
 }
 
+// The old handles are kept, so that later steps go on trying them.
+fn Pair.clear(edit self) {
+  expect @store.clear() == @pages() and @store.reclaimable_pages() == 0
+  @blobs = Map()
+  @tallies = Map()
+  @check_pages()
+  @check_blobs()
+}
+
 // The rules don't say which of two equally full groups a blob goes into, so this asks the store.
 fn Pair.groups(self) -> Groups {
   var counts = Map<(Shape, Int?), Int>(), groups = Groups()
@@ -201,6 +210,7 @@ type Step =
   | compact_in_part(u8)
   | set_limit(u8)
   | lift_limit
+  | clear
 
 type Steps = List<Step> where it.size <= 30
 
@@ -215,6 +225,7 @@ test "a store agrees with a Map, whatever is done to it" (steps: Steps, length: 
       :compact_in_part(wanted) => pair.compact_in_part(wanted % 12)
       :set_limit(gap) => pair.set_limit(max(pair.fewest_pages() + Int(gap % 16) - 3, 0))
       :lift_limit => pair.lift_limit()
+      :clear => pair.clear()
     }
   }
 
@@ -256,5 +267,20 @@ test "a store agrees with the model while it lives at its limit" {
 
     for _ in 0..pair.handles.size { pair.remove(rng.below(pair.handles.size)) }
     pair.check_blobs()
+  }
+}
+
+// Each wave leaves sparse groups, vacant ids and vacant handles behind for the emptying to forget.
+test "a store agrees with the model when it's emptied between waves" {
+  var pair = Pair.new(each(1, 3, 8)), rng = random.new(1)
+  if each(false, true) { pair.set_limit(60) }
+  for _ in 0..4 {
+    first = pair.handles.size
+    for _ in 0..300 { pair.put(rng.bytes(rng.between(1, 8) * 400)) }
+    for _ in first..pair.handles.size { pair.remove(rng.between(first, pair.handles.size - 1)) }
+    pair.compact_in_part(1)
+    pair.check_blobs()
+    expect pair.store.reclaimable_pages() > 0
+    pair.clear()
   }
 }
