@@ -104,6 +104,25 @@ fn time_limited_store(noise: [u8], samples: [Sample], shuffled: [Int]) {
   }
 }
 
+data Revived { blob: Int }
+
+// Empties a full store, and then checks that it fills just as it did when it was new.
+fn time_emptied_store(noise: [u8], samples: [Sample]) {
+  Console.print("Store that's emptied")
+  var store = Store.new(), released = 0
+  earlier = samples.map(sample => store.put(sample.bytes(noise)))
+  pages = store.pages()
+  timed("clear", samples.size, () => { released = store.clear() })
+  if released != pages or store.pages() != 0 { fail Miscounted { pages: store.pages() } }
+
+  handles = samples.map(sample => store.put(sample.bytes(noise)))
+  if store.pages() != pages { fail Miscounted { pages: store.pages() } }
+  for i, sample in samples {
+    if store.remove(earlier[i]) { fail Revived { blob: i } }
+    if store.get(handles[i]) != sample.bytes(noise).list() { fail Damaged { blob: i } }
+  }
+}
+
 fn time_plain_list(noise: [u8], samples: [Sample], shuffled: [Int]) {
   Console.print("Plain list")
   var blobs = List<List<u8>>(), buffer = [u8(0); page_size]
@@ -138,5 +157,6 @@ fn main() -> u8 {
   time_store(noise, samples, shuffled)
   time_plain_list(noise, samples, shuffled)
   time_limited_store(noise, samples, shuffled)
+  time_emptied_store(noise, samples)
   0
 }

@@ -1,7 +1,7 @@
 #!/bin/sh
 # Stores a gigabyte of idle memory, compressed, and checks how tightly it's packed before and after a
-# compaction. The benchmark itself fails if any blob comes back changed, or if a store with a limit
-# goes over it or refuses a blob too soon.
+# compaction. The benchmark itself fails if any blob comes back changed, if a store with a limit
+# goes over it or refuses a blob too soon, or if an emptied store doesn't behave as a new one.
 set -e
 
 work=$(mktemp -d)
