@@ -64,6 +64,9 @@ pub unique type Store {
     @page_limit() == (old self).page_limit()
   }
 
+  // Only emptying uses up an epoch of the handles.
+  claim every pub method except [clear] { @handles.epoch == old @handles.epoch }
+
 // `full` holds how many pages short the store would still be after a whole compaction.
 pub type PutError = too_large(Size) | out_of_handles | full(Size)
 
@@ -104,7 +107,7 @@ pub fn layout_for(size: BlobSize, max_group_pages: GroupLength = layout.longest_
 // at least one whole group, so a store of a few megabytes is smaller with shorter ones.
 pub fn Store.new(max_group_pages: GroupLength = layout.longest_group) -> Store {
   claim result.pages() == 0 and result.blob_count == 0 and result.stored_bytes == 0
-  claim result.page_limit() is none
+  claim result.page_limit() is none and result.handles.epoch == 0
   claim result.max_group_pages() == max_group_pages and result.handles.capacity == (1 << 32) - 1
   claim every handle: Handle {
     result.blob(handle) is none and not result.has_issued(handle)
@@ -328,6 +331,18 @@ pub fn Store.remove(edit self, handle: Handle) -> Bool {
 // Removes every blob, gives back the store's tables, and returns how many pages it released. The
 // store keeps its settings, and no earlier handle reads or removes anything again.
 pub fn Store.clear(edit self) -> ignorable Size {
+  spec was = old self
+
+  claim result == was.pages()
+  claim @pages() == 0 and @reclaimable_pages() == 0 and @blob_count == 0 and @stored_bytes == 0
+  claim every handle: Handle { @blob(handle) is none }
+  claim @page_limit() == was.page_limit() and @max_group_pages() == was.max_group_pages()
+
+  // No entry stays taken or retired, so it has as many handles as a new store.
+  claim every index: u32 { @handles.generation(index) == 0 }
+  claim @handles.epoch <= was.handles.epoch + 1
+  claim never allocates
+
   @handles.clear()
   @blob_count = 0
   @stored_bytes = 0

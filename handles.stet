@@ -46,7 +46,7 @@ pub type HandleTable {
 
   // Dropping the entries forgets their generations, so it begins a new epoch. Starting the new ones
   // above the highest generation would let one busy entry use up all the others.
-  epoch: u64 = 0,
+  pub readonly epoch: u64 = 0,
 }
   claim @entries.size <= @capacity
   claim @epoch < last_epoch or @entries.size == 0
@@ -138,6 +138,12 @@ pub fn HandleTable.remove(edit self, handle: Handle) -> Entry? {
 
 // Removes every entry, and gives back the table's memory. No earlier handle is ever valid again.
 pub fn HandleTable.clear(edit self) {
+  spec was = old self
+
+  claim @capacity == was.capacity and @live_count() == 0 and @live_bytes() == 0
+  claim @entries.size == 0 and was.epoch <= @epoch <= was.epoch + 1
+  claim every handle: Handle { not was.has_issued(handle) or @has_issued(handle) }
+
   if @entries.is_empty() { return }
   self = HandleTable { capacity: @capacity, epoch: @epoch + 1 }
 }
@@ -196,7 +202,7 @@ pub spec fn HandleTable.has_issued(self, handle: Handle) -> Bool {
 }
 
 // This doesn't name last_epoch, so that it checks that constant too.
-pub spec fn HandleTable.has_no_epoch_left(self) -> Bool { @epoch == u64.max_value() }
+spec fn HandleTable.has_no_epoch_left(self) -> Bool { @epoch == u64.max_value() }
 
 // Whether the epochs have run out, or every entry that there's room for has a blob or is retired.
 pub spec fn HandleTable.is_used_up(self) -> Bool {

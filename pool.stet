@@ -152,6 +152,11 @@ pub fn Pool.free(edit self, place: Place) {
 // Releases every group, gives back the tables that grew with them, and returns how many pages that
 // released. It works in place, since Pool.new would need memory.
 pub fn Pool.clear(edit self) -> Size {
+  claim result == old @pages
+  claim @pages == 0 and @blob_count() == 0 and @spare_pages(@rankings.size) == 0
+  claim every id: GroupId { @group_at(id) is none }
+  claim @limit == old @limit and identical(@classes, old @classes)
+
   for edit ranking in @rankings { ranking.clear() }
   @groups = []
   @last_vacated = none

@@ -10,6 +10,7 @@ pub type Call =
   | compact_in_part(PageCount)
   | set_page_limit(PageCount)
   | lift_page_limit
+  | clear
 
 // A blob comes back byte for byte, after any calls that don't remove it.
 pub fn read_back_later(edit store: Store, blob: [u8], calls: [Call]) -> List<u8>? {
@@ -19,7 +20,7 @@ pub fn read_back_later(edit store: Store, blob: [u8], calls: [Call]) -> List<u8>
   for call in calls {
     invariant store.blob(handle) == some(blob)
 
-    if call == :remove(handle) { continue }
+    if call == :remove(handle) or call is :clear { continue }
     _ = make(edit store, call)
   }
 
@@ -31,6 +32,21 @@ pub fn is_ever_revived(edit store: Store, handle: Handle, calls: [Call]) -> Bool
   claim not result
 
   if not store.remove(handle) { return false }
+  for call in calls {
+    invariant store.has_issued(handle) and store.blob(handle) is none
+
+    if make(edit store, call) == handle { return true }
+  }
+
+  store.get(handle) is not none or store.size_of(handle) is not none or store.remove(handle)
+}
+
+// The same goes for a blob that's removed by emptying the store.
+pub fn is_revived_after_clear(edit store: Store, handle: Handle, calls: [Call]) -> Bool {
+  claim not result
+
+  if store.size_of(handle) is none { return false }
+  store.clear()
   for call in calls {
     invariant store.has_issued(handle) and store.blob(handle) is none
 
@@ -85,7 +101,7 @@ pub fn is_put_wrongly_refused(edit store: Store, blob: [u8]) -> Bool {
 // Returns the new handle, if the call stored a blob.
 fn make(edit store: Store, call: Call) -> Handle? {
   claim every handle: Handle {
-    if (old store).blob(handle) is not none and call != :remove(handle) {
+    if (old store).blob(handle) is not none and call != :remove(handle) and call is not :clear {
       store.blob(handle) == (old store).blob(handle)
     }
   }
@@ -97,6 +113,7 @@ fn make(edit store: Store, call: Call) -> Handle? {
     :compact_in_part(wanted) => store.compact_in_part(wanted)
     :set_page_limit(limit) => store.set_page_limit(limit) catch _ {}
     :lift_page_limit => store.lift_page_limit()
+    :clear => store.clear()
   }
 
   none

@@ -121,6 +121,8 @@ pub fn Ranking.remove_sparsest(edit self) -> GroupId {
 
 // Forgets every group, and gives back the memory of the order, which List.clear would keep.
 pub fn Ranking.clear(edit self) {
+  claim @order.size == 0 and @slots() == (old self).slots()
+
   @order = []
   @fuller_than.fill(0)
   @blobs = 0

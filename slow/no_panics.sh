@@ -26,6 +26,7 @@ fn main() {
   store.lift_page_limit()
   Console.print("{store.read_into(handle, edit buffer) == store.size_of(handle)}")
   Console.print("{store.get(handle) is not none} {store.remove(handle)}")
+  Console.print("{store.clear()} released")
 }
 END
 
