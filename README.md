@@ -29,6 +29,7 @@ fn main() {
 | `read_into(handle, edit buffer)` | Does the same without allocating, and returns the size. It fails if the buffer is too small. |
 | `size_of(handle)` | Returns the blob's size, or none. |
 | `remove(handle)` | Removes the blob, or returns false if it was already gone. An empty group's pages are released at once. |
+| `clear()` | Empties the store, gives back its tables, and returns how many pages it released. It keeps the limit and the longest group length, and every earlier handle stays gone. It can't fail, and needs no memory. |
 | `compact()` | Empties sparse groups into fuller ones, and returns how many pages it released. Handles stay valid. |
 | `compact_in_part(wanted)` | Releases one group at a time, until it has released at least that many pages or has no group to spare, and returns how many it released. |
 | `reclaimable_pages()` | Says what `compact` would return, without moving anything. |
@@ -78,7 +79,7 @@ Keep the limit at least as large as `max_group_pages`. A size whose group is lon
 Compacting in part looks at the sparsest group of each size whose blobs fit in one group fewer. It empties the one with the fewest blobs for each of its pages, or on a tie the one with smaller slots, and then looks again. It releases whole groups, so it may give back up to seven pages more than it needs to.
 
 ## Speed and memory
-Putting, reading and removing take constant time, apart from the occasional growth of a table. Compacting takes time for each blob that it moves, whether you ask for it or the limit does. These are one machine's times for a million blobs of about 1,500 bytes, where most of the time goes on cache misses. To repeat them, run `stet build bench/main.stet -o tmp/bench && tmp/bench 1048576`.
+Putting, reading and removing take constant time, apart from the occasional growth of a table. Compacting takes time for each blob that it moves, whether you ask for it or the limit does, and emptying for each page that it releases and for the size of the tables. These are one machine's times for a million blobs of about 1,500 bytes, where most of the time goes on cache misses. To repeat them, run `stet build bench/main.stet -o tmp/bench && tmp/bench 1048576`.
 
 | | Store | A separate allocation for each blob |
 |-|-|-|
@@ -91,18 +92,21 @@ On a first run, while the system was still supplying fresh memory, a put took ab
 
 On a machine where that compaction took 105 ms, compacting in part by ten pages took 8 µs, a put of a whole page that had to make room took 2 µs on average, and a put that was refused took 370 ns. With 16,384 blobs, those were 6 µs, 2 µs and 360 ns.
 
+On a machine where the compaction took 150 ms, emptying the store of all million blobs took 70 ms.
+
 Those blobs fill 98% of the pages. After half are removed at random they fill 53%, and after a compaction 98% again.
 
 - Each size in use keeps at least one group, and one of each comes to 591 pages. So a store of a few megabytes is smaller with `Store.new(4)`, where that's 175.
-- `pages()` doesn't count the store's own tables, which take about 30 bytes a blob at these sizes, and over 100 for a blob that has a page to itself. The tables of handles and groups are reused, but don't shrink.
+- `pages()` doesn't count the store's own tables, which take about 30 bytes a blob at these sizes, and over 100 for a blob that has a page to itself. The tables of handles and groups are reused, and only `clear` shrinks them. An emptied store takes about 30 KB, as a new one does.
+- A `Handle` takes 16 bytes. Half of that says which filling of the store it's from, so that an emptied store needn't remember its old handles.
 - A released page goes back to the program's heap, which decides when to return it to the system.
 
 ## What's proved
 These hold for every store, after any calls. The claims are in densestore.stet, and those about whole histories are in proved.stet.
-- **Every blob returns byte for byte** until it's removed, even if it's split between two pages. `put` and `remove` leave every other blob as it was. Compacting, in whole or in part, and setting or lifting the limit leave them all.
-- **A removed handle never reads or removes anything again,** and `put` never returns the same handle twice.
+- **Every blob returns byte for byte** until it's removed or the store is emptied, even if it's split between two pages. `put` and `remove` leave every other blob as it was. Compacting, in whole or in part, and setting or lifting the limit leave them all.
+- **A removed handle never reads or removes anything again,** and nor does one from before a `clear`. `put` never returns the same handle twice.
 - **`read_into`** returns none just if the blob is gone, and fails just if the buffer is too small. Otherwise it returns the blob's size and copies its bytes. It changes nothing else in the buffer, and never allocates. `get` and `size_of` agree with it.
-- **`put`** fails only if the blob is larger than a page, or if each of the 2^32 - 1 entries in the table of handles has a blob or has been retired, after holding 2^31 - 1 of them, or if the store is full. It reports the first of those that applies. A call that fails changes nothing, and nor does removing a blob that's gone.
+- **`put`** fails only if the blob is larger than a page, or if each of the 2^32 - 1 entries in the table of handles has a blob or has been retired, after holding 2^31 - 1 of them, or if the store is full. It's also out of handles once it has been filled and emptied 2^64 - 1 times. It reports the first of those that applies. A call that fails changes nothing, and nor does removing a blob that's gone.
 - **Each blob is in a group of the length that wastes least** for its rounded size, or the shortest of several that do. That's the layout which `layout_for` returns, and it has as many slots as fit.
 - **A new blob goes into the fullest group** of its layout that has room. `put` takes pages only if there's none, and then takes one group's. No empty group is ever kept.
 - **`compact` leaves each layout with as few groups as its blobs fit in.** It makes no new group, and releases none that was fuller than one it keeps of the same layout. It only moves the blobs of the groups that it releases, and each goes into the fullest group that has room.
@@ -111,6 +115,7 @@ These hold for every store, after any calls. The claims are in densestore.stet, 
 - **A put is full, or a limit is refused, just if a whole compaction wouldn't make room.** The failure says exactly how many pages short it is, and `pages_short` gives the same number as `put`.
 - **A put or a new limit only compacts by the excess,** and moves no blob if there's none.
 - **`compact_in_part` stops as soon as it has enough,** and no sooner unless there's no group to spare. It returns exactly how much `pages()` fell. Each group that it empties is the one that the rule above picks, and it only moves those groups' blobs.
+- **`clear` leaves no blob, no byte and no page, and none reclaimable,** and returns exactly what `pages()` was. It keeps the limit and the longest group length, and leaves no entry in the table of handles taken or retired.
 - **The counts are right.** `pages()` is the number of pages in the store's groups, and `blob_count` and `stored_bytes` are the number and total size of its blobs.
 - **No call panics.** A program that says `must not panic` can use the package. Many indexes and sums are still tested at run time, but none of those tests can fail.
 - **Of the calls above, only `Store.new`, `put` and `get` allocate.** So a program that has no memory left can still make all the others. The part of `put` that can fail doesn't allocate either.
@@ -123,8 +128,9 @@ The proofs stop here:
 
 ## What's only tested
 - That the store packs real sizes tightly. test/scale.sh checks the contents and density of a store of 262,144 blobs, and runs one at its limit.
+- That `clear` gives back the tables. A test checks that filling an emptied store asks for just as much memory as filling a new one, and its size was measured by hand.
 - That a `put` which fails needs no memory from start to finish.
 - That a page is 4,096 bytes, sizes are rounded to 16, and groups have up to 8 pages by default. The claims share those constants with the code.
 - The wording of the failures.
 
-The tests also run a store beside plain models, on generated steps and long random runs. They reach the failure for running out of handles with a smaller table. slow/no_panics.sh proves a program that adds the package and says `must not panic`. The times above are only measured, and so is the fact that they don't depend on how much the store holds.
+The tests also run a store beside plain models, on generated steps and long random runs. They reach the failure for running out of handles with a smaller table, or one that starts near its last emptying. slow/no_panics.sh proves a program that adds the package and says `must not panic`. The times above are only measured, and so is how they depend on what the store holds.
