@@ -67,6 +67,8 @@ pub fn compact_in_part(edit pool: Pool, edit handles: HandleTable, wanted: Int) 
   while released < wanted {
     invariant keeps_blobs(pool, handles, was, old handles)
     invariant released == was.pages - pool.pages and released < max(wanted + longest_group, 1)
+
+    // Only spare groups go, from the sparse end of each ranking, and only if pages are wanted.
     invariant released == spare - pool.spare_pages(pool.rankings.size)
     invariant every class, ranking in pool.rankings {
       ranking.order.is_prefix_of(was.rankings[class].order)

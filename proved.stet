@@ -18,6 +18,7 @@ pub fn read_back_later(edit store: Store, blob: [u8], calls: [Call]) -> List<u8>
 
   handle = store.put(blob)
   for call in calls {
+    // No call changes the blob, apart from those that are skipped because they'd remove it.
     invariant store.blob(handle) == some(blob)
 
     if call == :remove(handle) or call is :clear { continue }

@@ -108,7 +108,7 @@ pub fn Ranking.remove_sparsest(edit self) -> GroupId {
   prove every n, edge in before { (edge == @order.size) == (n < fewest) }
   for done, edit edge in @fuller_than {
     invariant done <= fewest and @fuller_than.size == before.size
-    invariant @blobs == @counts.sum() - done
+    invariant @blobs == @counts.sum() - done  // Each tier that it leaves stands for one blob.
 
     if edge < @order.size { break }
     edge -= 1
