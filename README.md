@@ -102,27 +102,29 @@ Those blobs fill 98% of the pages. After half are removed at random they fill 53
 - A released page goes back to the program's heap, which decides when to return it to the system.
 
 ## What's proved
-These hold for every store, after any calls. The claims are in densestore.stet, and those about whole histories are in proved.stet.
+These hold for every store, after any calls, apart from the gaps listed below them. A *layout* is a group's length and the size of its slots, and sizes with the same layout share their groups. The claims are in densestore.stet, and those about whole histories are in proved.stet.
 - **Every blob returns byte for byte** until it's removed or the store is emptied, even if it's split between two pages. `put` and `remove` leave every other blob as it was. Compacting, in whole or in part, and setting or lifting the limit leave them all.
 - **A removed handle never reads or removes anything again,** and nor does one from before a `clear`. `put` never returns the same handle twice.
-- **`read_into`** returns none just if the blob is gone, and fails just if the buffer is too small. Otherwise it returns the blob's size and copies its bytes. It changes nothing else in the buffer, and never allocates. `get` and `size_of` agree with it.
-- **`put`** fails only if the blob is larger than a page, or if each of the 2^32 - 1 entries in the table of handles has a blob or has been retired, after holding 2^31 - 1 of them, or if the store is full. It's also out of handles once it has been filled and emptied 2^64 - 1 times. It reports the first of those that applies. A call that fails changes nothing, and nor does removing a blob that's gone.
-- **Each blob is in a group of the length that wastes least** for its rounded size, or the shortest of several that do. That's the layout which `layout_for` returns, and it has as many slots as fit.
+- **`read_into`** returns none exactly when the blob is gone, and fails exactly when the buffer is too small. Otherwise it returns the blob's size and copies its bytes. It changes nothing else in the buffer, and never allocates. `get` and `size_of` agree with it.
+- **`put` fails only if the blob is larger than a page, the store is out of handles, or it's full,** and reports the first of those that applies.
+- **Handles run out only if all 2^32 - 1 entries in their table are in use or retired,** or the store has been filled and emptied 2^64 - 1 times. An entry is retired after it has held 2^31 - 1 blobs.
+- **A call that fails changes nothing,** and nor does removing a blob that's gone.
+- **Each blob is in a group of the permitted length that wastes least** for its rounded size, or the shortest of several that do. That's the layout which `layout_for` returns, and it has as many slots as fit.
 - **A new blob goes into the fullest group** of its layout that has room. `put` takes pages only if there's none, and then takes one group's. No empty group is ever kept.
 - **`compact` leaves each layout with as few groups as its blobs fit in.** It makes no new group, and releases none that was fuller than one it keeps of the same layout. It only moves the blobs of the groups that it releases, and each goes into the fullest group that has room.
 - **`compact` never increases `pages()`,** and returns exactly how much it fell, which is what `reclaimable_pages` said.
 - **The store never holds more pages than its limit,** even just after it has taken a group in the middle of a `put`. A new store has no limit, and only `set_page_limit` and `lift_page_limit` change it.
-- **A put is full, or a limit is refused, just if a whole compaction wouldn't make room.** The failure says exactly how many pages short it is, and `pages_short` gives the same number as `put`.
-- **A put or a new limit only compacts by the excess,** and moves no blob if there's none.
-- **`compact_in_part` stops as soon as it has enough,** and no sooner unless there's no group to spare. It returns exactly how much `pages()` fell. Each group that it empties is the one that the rule above picks, and it only moves those groups' blobs.
+- **A put or a limit is refused for want of pages exactly when a whole compaction wouldn't make room.** The failure says how many pages would still be missing, and `pages_short` gives the same number as `put`.
+- **A put or a new limit compacts only if the store would go over the limit,** and stops as soon as it wouldn't. Groups are released whole, so that may be up to seven pages more than it needs.
+- **`compact_in_part` stops as soon as it has enough,** and no sooner unless there's no group to spare. It returns exactly how much `pages()` fell. Each group that it empties is the one that the rule in "Living at a limit" picks, and it only moves those groups' blobs.
 - **`clear` leaves no blob, no byte and no page, and none reclaimable,** and returns exactly what `pages()` was. It keeps the limit and the longest group length, and leaves no entry in the table of handles taken or retired.
 - **The counts are right.** `pages()` is the number of pages in the store's groups, and `blob_count` and `stored_bytes` are the number and total size of its blobs.
-- **No call panics.** A program that says `must not panic` can use the package. Many indexes and sums are still tested at run time, but none of those tests can fail.
+- **No call panics,** as long as there's memory and its numbers are in range. A program that says `must not panic` can use the package. Many indexes and sums are still tested at run time, but none of those tests can fail.
 - **Of the calls above, only `Store.new`, `put` and `get` allocate.** So a program that has no memory left can still make all the others. The part of `put` that can fail doesn't allocate either.
 
 The proofs stop here:
-- They don't cover running out of memory. Pages and tables come from the program's heap, and if `Store.new`, `put` or `get` finds it exhausted, the program stops. A limit bounds the pages, but doesn't reserve them.
-- A size or a group length that's out of range, or a negative number of pages, is a bug in the caller. If its compiler can't rule that out, it's checked at run time where it's passed to `layout_for`, `Store.new`, `pages_short`, `compact_in_part` or `set_page_limit`, and panics there.
+- They don't cover running out of memory. Pages and tables come from the program's heap, and if `Store.new`, `put` or `get` finds it exhausted, the program stops. A limit doesn't reserve its pages, and doesn't count the tables, which for blobs of 16 bytes or fewer take more memory than the pages do.
+- A size outside 0 to 4,096, a group length outside 1 to 8, or a negative number of pages is a bug in the caller. If its compiler can't rule that out, it's checked at run time where it's passed to `layout_for`, `Store.new`, `pages_short`, `compact_in_part` or `set_page_limit`, and panics there.
 - They count a page as released once it's in none of the store's groups. That its memory then goes back to the heap has only been measured by hand.
 - They don't tie a handle to its store. One from another store can't cause a panic, but it may read or remove a blob.
 
