@@ -1,6 +1,6 @@
-// Compacting in part, and the limit on pages. A group holds 11 blobs of 1,100 bytes in 3 pages, 2
-// of 2,048 in 1, 15 of 2,100 in 8, 7 of 2,900 in 5, or 1 of 4,096 in 1.
-import densestore { Handle, LimitTooLow, Store, layout_for }
+// Compacting in part, and the limit on pages. A group holds 256 blobs of 100 bytes in 7 pages, 11
+// of 1,100 in 3, 2 of 2,048 in 1, 15 of 2,100 in 8, 7 of 2,900 in 5, or 1 of 4,096 in 1.
+import densestore { Handle, LimitTooLow, PutError, Store, layout_for }
 import random
 import sim
 
@@ -196,4 +196,40 @@ test "asking, the calls about the limit and a put that fails need no memory" {
   })
 
   expect allocated == 0 and refusals == 4 and store.page_limit() is none
+}
+
+// This is README.md's loop, word for word.
+fn put_newest(edit store: Store, edit handles: Deque<Handle>, blob: [u8]) {
+  loop {
+    handle = store.put(blob) catch :full(short) {
+      oldest = handles.pop_front() else fail PutError.full(short)
+      _ = store.remove(oldest)
+      continue
+    }
+
+    handles.push_back(handle)
+    return
+  }
+}
+
+// Sets a limit of 7, and takes all of it with 100 blobs of 100 bytes. It returns their handles.
+fn Checked.fill_seven_pages(edit self) -> Deque<Handle> {
+  var handles = Deque<Handle>()
+  @set_limit(7)
+  for _ in 0..100 { handles.push_back(@put(100)) }
+  handles
+}
+
+test "README.md's loop removes nothing for a blob that can never fit" {
+  var checked = Checked {}, handles = checked.fill_seven_pages()
+  expect put_newest(edit checked.store, edit handles, [u8(1); 2100]) fails _
+  expect handles.size == 100 and checked.pages() == (7, 0)
+}
+
+test "README.md's loop removes every blob, if that's what it takes to make room" {
+  var checked = Checked {}, handles = checked.fill_seven_pages()
+  expect checked.put(2900) fails :full(5)
+  put_newest(edit checked.store, edit handles, [u8(1); 2900])
+  expect handles.size == 1 and checked.store.blob_count == 1 and checked.store.pages() == 5
+  expect checked.store.get(handles[0]) == List.filled(2900, u8(1))
 }
