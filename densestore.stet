@@ -237,6 +237,8 @@ pub fn Store.put(edit self, blob: [u8]) -> Handle fails PutError {
       and short > 0
   }
 
+  // Callers remove blobs for as long as they're told this, so there has to be one to remove.
+  claim if fails :full(_) { was.blob_count > 0 }
   claim if fails { identical(self, was) }
 
   owner = @make_room(blob.size)

@@ -99,6 +99,19 @@ pub fn is_put_wrongly_refused(edit store: Store, blob: [u8]) -> Bool {
   false
 }
 
+// If a put is full, removing blobs can make room for it: once the last has gone, it succeeds.
+pub fn is_removing_in_vain(edit store: Store, blob: [u8], handles: [Handle]) -> Bool {
+  claim if succeeds { not result }
+
+  _ = store.put(blob) catch :full(_) {
+    for handle in handles { _ = store.remove(handle) }
+    if store.blob_count > 0 { return false }
+    _ = store.put(blob) catch _ { return true }
+  }
+
+  false
+}
+
 // Returns the new handle, if the call stored a blob.
 fn make(edit store: Store, call: Call) -> Handle? {
   claim every handle: Handle {
