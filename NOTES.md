@@ -17,6 +17,7 @@ None.
 11. Compacting in part stops as soon as it has enough, reports exactly what it released, and leaves every blob readable by its handle.
 12. Emptying leaves no blob and no page, and tells me exactly how many pages it released.
 13. Emptying never changes the limit or the longest group length.
+14. If a put is "full", removing blobs can always make room for it. A store with no blobs is never full.
 
 ## Other rules
 - If two group lengths waste the same fraction, the shorter is used.

@@ -24,7 +24,7 @@ fn main() {
 | Call | What it does |
 |-|-|
 | `Store.new(max_group_pages = 8)` | Makes an empty store whose groups have at most that many pages, from 1 to 8. |
-| `put(blob)` | Copies in 0 to 4,096 bytes and returns a handle. It fails with `:too_large(size)` if the blob is larger, or else `:out_of_handles` if all 2^32 - 1 are used up, or else `:full(short)` if even a whole compaction would leave it that many pages over the limit. |
+| `put(blob)` | Copies in 0 to 4,096 bytes and returns a handle. It fails with `:too_large(size)` if the blob is larger, or else `:out_of_handles` if all 2^32 - 1 are used up, or else `:never_fits(pages)` if its size's group has that many pages and the limit is lower, or else `:full(short)` if even a whole compaction would leave it that many pages over the limit. |
 | `get(handle)` | Returns a copy of the blob, or none if it has been removed. |
 | `read_into(handle, edit buffer)` | Does the same without allocating, and returns the size. It fails if the buffer is too small. |
 | `size_of(handle)` | Returns the blob's size, or none. |
@@ -74,7 +74,7 @@ fn main() {
 }
 ```
 
-Keep the limit at least as large as `max_group_pages`. A size whose group is longer than the limit never fits, so this loop would remove every blob and then fail.
+Removing blobs can always make room for a put that's `:full`. If a size's group has more pages than the limit, the put fails with `:never_fits` instead, which this loop passes on without removing anything. Every size can fit if the limit is at least `max_group_pages`.
 
 Compacting in part looks at the sparsest group of each size whose blobs fit in one group fewer. It empties the one with the fewest blobs for each of its pages, or on a tie the one with smaller slots, and then looks again. It releases whole groups, so it may give back up to seven pages more than it needs to.
 
@@ -106,7 +106,8 @@ These hold for every store, after any calls, apart from the gaps listed below th
 - **Every blob returns byte for byte** until it's removed or the store is emptied, even if it's split between two pages. `put` and `remove` leave every other blob as it was. Compacting, in whole or in part, and setting or lifting the limit leave them all.
 - **A removed handle never reads or removes anything again,** and nor does one from before a `clear`. `put` never returns the same handle twice.
 - **`read_into`** returns none exactly when the blob is gone, and fails exactly when the buffer is too small. Otherwise it returns the blob's size and copies its bytes. It changes nothing else in the buffer, and never allocates. `get` and `size_of` agree with it.
-- **`put` fails only if the blob is larger than a page, the store is out of handles, or it's full,** and reports the first of those that applies.
+- **`put` fails only if the blob is larger than a page, the store is out of handles, the blob never fits, or the store is full,** and reports the first of those that applies. A blob never fits exactly when its group has more pages than the limit, and the failure says how many.
+- **If a put is full, removing blobs can make room for it.** It succeeds once they've all been removed, if not before, and a store with no blobs is never full.
 - **Handles run out only if all 2^32 - 1 entries in their table are in use or retired,** or the store has been filled and emptied 2^64 - 1 times. An entry is retired after it has held 2^31 - 1 blobs.
 - **A call that fails changes nothing,** and nor does removing a blob that's gone.
 - **Each blob is in a group of the permitted length that wastes least** for its rounded size, or the shortest of several that do. That's the layout which `layout_for` returns, and it has as many slots as fit.

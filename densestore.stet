@@ -67,14 +67,17 @@ pub unique type Store {
   // Only emptying uses up an epoch of the handles.
   claim every pub method except [clear] { @handles.epoch == old @handles.epoch }
 
-// `full` holds how many pages short the store would still be after a whole compaction.
-pub type PutError = too_large(Size) | out_of_handles | full(Size)
+// `never_fits` holds the length of a group that's longer than the limit, so removing blobs wouldn't
+// help. `full` holds how many pages short the store would still be after a whole compaction.
+pub type PutError = too_large(Size) | out_of_handles | never_fits(GroupLength) | full(Size)
 
 PutError is Shown {
   fn text(self) -> Text {
     match self {
       :too_large(size) => "a blob of {size} bytes is larger than a page of {page_size}"
       :out_of_handles => "the store has no handles left"
+      :never_fits(pages) =>
+        "the blob never fits, since its group of {pages.with_noun("page")} is over the limit"
       :full(short) => "the store is full, and {short.with_noun("page")} short"
     }
   }
@@ -187,6 +190,15 @@ pub fn Store.pages_short(self, size: BlobSize) -> Size {
   if excess == 0 { 0 } else { @shortfall(excess) }
 }
 
+// Returns how many pages over the limit a put of this size would go, if nothing were compacted. It
+// fails if the put would go over even in an empty store.
+fn Store.excess_for(self, size: BlobSize) -> Size fails PutError {
+  limit = @pool.limit else return 0
+  pages = @pool.group_pages_for(size)
+  if pages > limit { fail :never_fits(pages) }
+  @pool.excess_for(size)
+}
+
 // Returns how many of these pages a whole compaction couldn't release.
 fn Store.shortfall(self, excess: Size) -> Size { max(excess - @reclaimable_pages(), 0) }
 
@@ -226,13 +238,25 @@ pub fn Store.put(edit self, blob: [u8]) -> Handle fails PutError {
 
   claim Store.compact_in_part.calls.size <= 1 and Store.compact never called
 
-  claim fails == (blob.size > page_size or was.handles.is_used_up() or was.short_for(blob.size) > 0)
+  claim fails
+    == (blob.size > page_size
+      or was.handles.is_used_up()
+      or was.never_fits(blob.size)
+      or was.short_for(blob.size) > 0)
   claim if blob.size > page_size { fails :too_large(size) and size == blob.size }
   claim if fails :too_large(_) { blob.size > page_size }
   claim if fails :out_of_handles { was.handles.is_used_up() }
+  claim if fails :never_fits(pages) {
+    blob.size <= page_size
+      and not was.handles.is_used_up()
+      and was.never_fits(blob.size)
+      and pages == was.layout_of(blob.size).pages
+  }
+
   claim if fails :full(short) {
     blob.size <= page_size
       and not was.handles.is_used_up()
+      and not was.never_fits(blob.size)
       and short == was.short_for(blob.size)
       and short > 0
   }
@@ -256,7 +280,7 @@ fn Store.make_room(edit self, size: Size) -> u32 fails PutError {
 
   if size > page_size { fail :too_large(size) }
   owner = @handles.next_index() else fail :out_of_handles
-  excess = @pool.excess_for(size)
+  excess = @excess_for(size)
   if excess > 0 {
     short = @shortfall(excess)
     if short > 0 { fail :full(short) }
@@ -440,6 +464,11 @@ spec fn Store.has_no_new_room(self, was: Store) -> Bool {
 
 // The pages that a whole compaction would leave.
 spec fn Store.fewest_pages(self) -> Int { @pool.pages - @pool.spare_pages(@pool.rankings.size) }
+
+// Whether this size's group has more pages than the limit.
+spec fn Store.never_fits(self, size: BlobSize) -> Bool {
+  @pool.limit is some(limit) and @layout_of(size).pages > limit
+}
 
 // How many pages short a put is: those that a compaction would leave, plus the new group's, less
 // the limit.

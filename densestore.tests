@@ -35,6 +35,15 @@ test "running out of handles comes before being full, and compacts nothing" {
   expect store.pages() == 3 and store.reclaimable_pages() == 1
 }
 
+test "running out of handles comes before never fitting" {
+  var store = Store { pool: Pool.new(8), handles: HandleTable.new(1) }
+  store.set_page_limit(7)
+  tern = store.put("tern")
+  expect store.put([u8(1); 2100]) fails :out_of_handles
+  expect store.remove(tern)
+  expect store.put([u8(1); 2100]) fails :never_fits(8)
+}
+
 test "emptying a store that's out of handles gives it as many as a new one has" {
   var store = Store { pool: Pool.new(8), handles: HandleTable.new(2) }
   for _ in 0..3 {

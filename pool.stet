@@ -84,6 +84,12 @@ pub fn Pool.set_limit(edit self, limit: PageCount?) {
   @limit = limit
 }
 
+pub fn Pool.group_pages_for(self, size: BlobSize) -> GroupLength {
+  claim result == layout_for(size, @classes.max_group_pages).pages
+
+  @classes.layouts[@classes.class_for(size)].pages
+}
+
 // Returns how many pages over the limit the pool would go, if it stored a blob of this size now.
 pub fn Pool.excess_for(self, size: BlobSize) -> Size {
   claim result == @excess(layout_for(size, @classes.max_group_pages))

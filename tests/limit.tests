@@ -126,9 +126,9 @@ test "a put is refused at the limit, until a blob is removed or the limit is lif
 test "a put never makes do with a shorter group" {
   var checked = Checked {}
   checked.set_limit(0)
-  expect checked.put(0) fails :full(1)
+  expect checked.put(0) fails :never_fits(1)
   checked.set_limit(7)
-  expect checked.put(2100) fails :full(1)
+  expect checked.put(2100) fails :never_fits(8)
   expect checked.pages() == (0, 0)
   checked.put(2900)
   expect checked.pages() == (5, 0)
@@ -222,7 +222,7 @@ fn Checked.fill_seven_pages(edit self) -> Deque<Handle> {
 
 test "README.md's loop removes nothing for a blob that can never fit" {
   var checked = Checked {}, handles = checked.fill_seven_pages()
-  expect put_newest(edit checked.store, edit handles, [u8(1); 2100]) fails _
+  expect put_newest(edit checked.store, edit handles, [u8(1); 2100]) fails :never_fits(8)
   expect handles.size == 100 and checked.pages() == (7, 0)
 }
 
@@ -232,4 +232,48 @@ test "README.md's loop removes every blob, if that's what it takes to make room"
   put_newest(edit checked.store, edit handles, [u8(1); 2900])
   expect handles.size == 1 and checked.store.blob_count == 1 and checked.store.pages() == 5
   expect checked.store.get(handles[0]) == List.filled(2900, u8(1))
+}
+
+test "a put that never fits needs no memory, and is only full once the limit allows its group" {
+  var checked = Checked {}, refusals = 0
+  _ = checked.fill_seven_pages()
+  allocated = sim.bytes_allocated(() => {
+    _ = checked.store.put([u8(1); 2100]) catch :never_fits(8) { refusals += 1 }
+  })
+
+  expect allocated == 0 and refusals == 1 and checked.pages() == (7, 0)
+  checked.set_limit(8)
+  expect checked.put(2100) fails :full(7)
+}
+
+test "nothing ever fits in a limit of 0" {
+  var checked = Checked {}
+  checked.set_limit(0)
+  for size in [0, 4096] { expect checked.put(size) fails :never_fits(1) }
+  expect checked.put(4097) fails :too_large(4097)
+  checked.set_limit(1)
+  checked.put(0)
+  expect checked.put(4096) fails :full(1)
+}
+
+test "whether a blob can ever fit depends on the store's longest group" {
+  var checked = Checked { store: Store.new(4) }
+  checked.set_limit(3)
+  expect checked.put(2100) fails :never_fits(4)
+  checked.set_limit(4)
+  for _ in 0..7 { checked.put(2100) }
+  expect checked.put(2100) fails :full(4)
+}
+
+test "a put that never fits compacts nothing, and succeeds once the limit is lifted" {
+  var checked = Checked {}
+  checked.add_groups(1100, [1, 1])
+  checked.set_limit(7)
+  expect checked.store.pages_short(1100) == 0 and checked.store.pages_short(2900) == 1
+  expect checked.put(2100) fails :never_fits(8)
+  expect checked.put(2900) fails :full(1)
+  expect checked.pages() == (6, 3)
+  checked.store.lift_page_limit()
+  checked.put(2100)
+  expect checked.pages() == (14, 3)
 }

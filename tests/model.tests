@@ -56,8 +56,14 @@ unique type Pair {
 fn Pair.new(max_pages: Int) -> Pair { Pair { store: Store.new(max_pages), max_pages } }
 
 fn Pair.put(edit self, blob: [u8]) {
-  // A group is added only when the others are full.
   (pages, slots) = shape_for(blob.size, @max_pages)
+  if @limit is some(limit) and pages > limit {
+    expect @store.put(blob) fails :never_fits(reported) and reported == pages
+    @check_pages()
+    return
+  }
+
+  // A group is added only when the others are full.
   before = @tallies.get((pages, slots)) else Tally {}
   needs_group = before.blobs == before.groups * slots
 

@@ -93,6 +93,8 @@ test "an empty store has nothing to compact" {
 test "failures say what went wrong" {
   expect "{PutError.too_large(5000)}" == "a blob of 5000 bytes is larger than a page of 4096"
   expect "{PutError.out_of_handles}" == "the store has no handles left"
+  expect "{PutError.never_fits(8)}"
+    == "the blob never fits, since its group of 8 pages is over the limit"
   expect "{PutError.full(1)}" == "the store is full, and 1 page short"
   expect "{LimitTooLow { short: 8 }}" == "the limit is 8 pages short of what the blobs need"
   expect "{BufferTooSmall { needed: 4 }}" == "the blob needs a buffer of 4 bytes"
