@@ -277,3 +277,9 @@ test "a put that never fits compacts nothing, and succeeds once the limit is lif
   checked.put(2100)
   expect checked.pages() == (14, 3)
 }
+
+test "asking first about a page that grew when it was compressed doesn't stop the program" {
+  var rng = random.new(1)
+  grown = rng.bytes(4097)
+  _ = Store.new().pages_short(grown.size)
+}
