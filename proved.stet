@@ -112,6 +112,27 @@ pub fn is_removing_in_vain(edit store: Store, blob: [u8], handles: [Handle]) -> 
   false
 }
 
+// Any size from 0 up can be asked about. This takes a plain Int, as a caller would have, since the
+// package's `must not panic` doesn't cover passing one to a narrower type.
+pub fn ask_first(store: Store, size: Int) -> Size {
+  require size >= 0
+  claim never panics
+
+  store.pages_short(size)
+}
+
+// Asking first agrees with the put, as long as there are handles left.
+pub fn is_asking_misleading(edit store: Store, blob: [u8]) -> Bool {
+  claim not result
+
+  short = store.pages_short(blob.size)
+  _ = store.put(blob) catch refusal {
+    return refusal is not :out_of_handles and (short == 0 or refusal != :full(short))
+  }
+
+  short > 0
+}
+
 // Returns the new handle, if the call stored a blob.
 fn make(edit store: Store, call: Call) -> Handle? {
   claim every handle: Handle {
