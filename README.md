@@ -35,7 +35,7 @@ fn main() {
 | `reclaimable_pages()` | Says what `compact` would return, without moving anything. |
 | `set_page_limit(limit)` | Limits `pages()`, compacting in part by any excess. It fails with `LimitTooLow { short }` if even a whole compaction wouldn't be enough. |
 | `page_limit()`, `lift_page_limit()` | Read the limit, and lift it. A new store has none. |
-| `pages_short(size)` | Says how many pages short a `put` of that size would be, without changing anything. It's 0 if there's room, or compacting would make it. |
+| `pages_short(size)` | Says how many pages short a `put` of that size would be, without changing anything. It's 0 if there's room, or compacting would make it. It takes any size from 0 up, and fails with `:too_large` or `:never_fits` just as `put` would. It takes no notice of whether handles are left. |
 | `pages()`, `blob_count`, `stored_bytes` | Say what the store holds. |
 | `layout_for(size, max_group_pages = 8)` | Returns the pages, slots and slot size of that size's groups. |
 
@@ -115,17 +115,18 @@ These hold for every store, after any calls, apart from the gaps listed below th
 - **`compact` leaves each layout with as few groups as its blobs fit in.** It makes no new group, and releases none that was fuller than one it keeps of the same layout. It only moves the blobs of the groups that it releases, and each goes into the fullest group that has room.
 - **`compact` never increases `pages()`,** and returns exactly how much it fell, which is what `reclaimable_pages` said.
 - **The store never holds more pages than its limit,** even just after it has taken a group in the middle of a `put`. A new store has no limit, and only `set_page_limit` and `lift_page_limit` change it.
-- **A put or a limit is refused for want of pages exactly when a whole compaction wouldn't make room.** The failure says how many pages would still be missing, and `pages_short` gives the same number as `put`.
+- **A put or a limit is refused for want of pages exactly when a whole compaction wouldn't make room.** The failure says how many pages would still be missing, unless the blob never fits.
+- **`pages_short` never panics for a size from 0 up, and agrees with `put`** as long as there are handles left. It fails in the same way if the blob is too large or never fits, gives the same number if the store is full, and otherwise gives 0.
 - **A put or a new limit compacts only if the store would go over the limit,** and stops as soon as it wouldn't. Groups are released whole, so that may be up to seven pages more than it needs.
 - **`compact_in_part` stops as soon as it has enough,** and no sooner unless there's no group to spare. It returns exactly how much `pages()` fell. Each group that it empties is the one that the rule in "Living at a limit" picks, and it only moves those groups' blobs.
 - **`clear` leaves no blob, no byte and no page, and none reclaimable,** and returns exactly what `pages()` was. It keeps the limit and the longest group length, and leaves no entry in the table of handles taken or retired.
 - **The counts are right.** `pages()` is the number of pages in the store's groups, and `blob_count` and `stored_bytes` are the number and total size of its blobs.
-- **No call panics,** as long as there's memory and its numbers are in range. A program that says `must not panic` can use the package. Many indexes and sums are still tested at run time, but none of those tests can fail.
+- **No call panics,** as long as there's memory and it isn't given one of the out-of-range numbers listed below. A program that says `must not panic` can use the package. Many indexes and sums are still tested at run time, but none of those tests can fail.
 - **Of the calls above, only `Store.new`, `put` and `get` allocate.** So a program that has no memory left can still make all the others. The part of `put` that can fail doesn't allocate either.
 
 The proofs stop here:
 - They don't cover running out of memory. Pages and tables come from the program's heap, and if `Store.new`, `put` or `get` finds it exhausted, the program stops. A limit doesn't reserve its pages, and doesn't count the tables, which for blobs of 16 bytes or fewer take more memory than the pages do.
-- A size outside 0 to 4,096, a group length outside 1 to 8, or a negative number of pages is a bug in the caller. If its compiler can't rule that out, it's checked at run time where it's passed to `layout_for`, `Store.new`, `pages_short`, `compact_in_part` or `set_page_limit`, and panics there.
+- These numbers are a bug in the caller: a negative size for `pages_short`, a size outside 0 to 4,096 for `layout_for`, a group length outside 1 to 8 for `layout_for` or `Store.new`, and a negative number of pages for `compact_in_part` or `set_page_limit`. If its compiler can't rule one out, it's checked at run time where it's passed, and panics there.
 - They count a page as released once it's in none of the store's groups. That its memory then goes back to the heap has only been measured by hand.
 - They don't tie a handle to its store. One from another store can't cause a panic, but it may read or remove a blob.
 

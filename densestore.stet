@@ -27,6 +27,9 @@ pub type PageCount = layout.PageCount
 pub type SlotCount = layout.SlotCount
 pub type SlotSize = layout.SlotSize
 
+// A size that a caller asks about. It needn't be a real blob's, so it may not fit in a Size.
+pub type ByteCount = Int where it >= 0
+
 // It's unique so that a slip can't copy all of its pages.
 pub unique type Store {
   pool: Pool,
@@ -69,7 +72,7 @@ pub unique type Store {
 
 // `never_fits` holds the length of a group that's longer than the limit, so removing blobs wouldn't
 // help. `full` holds how many pages short the store would still be after a whole compaction.
-pub type PutError = too_large(Size) | out_of_handles | never_fits(GroupLength) | full(Size)
+pub type PutError = too_large(ByteCount) | out_of_handles | never_fits(GroupLength) | full(Size)
 
 PutError is Shown {
   fn text(self) -> Text {
@@ -180,13 +183,22 @@ pub fn Store.lift_page_limit(edit self) {
 }
 
 // Returns how many pages short a put of this size would be. That's 0 if there's room, or if
-// compacting would make it.
-pub fn Store.pages_short(self, size: BlobSize) -> Size {
-  claim result == @short_for(size)
+// compacting would make it. It fails with `too_large` or `never_fits` just as a put would, and
+// takes no notice of whether there are handles left.
+pub fn Store.pages_short(self, size: ByteCount) -> Size fails PutError {
+  claim if size > page_size {
+    fails :too_large(reported) and reported == size
+  } else if @never_fits(size) {
+    fails :never_fits(pages) and pages == @layout_of(size).pages
+  } else {
+    succeeds and result == @short_for(size)
+  }
+
   claim never allocates
 
+  if size > page_size { fail :too_large(size) }
   proof pool.spare_pages_are_never_negative(@pool)
-  excess = @pool.excess_for(size)
+  excess = @excess_for(size)
   if excess == 0 { 0 } else { @shortfall(excess) }
 }
 

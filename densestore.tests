@@ -27,19 +27,23 @@ test "running out of handles comes before being full, and compacts nothing" {
   for _ in 0..2 { _ = store.put("tern") }
   store.set_page_limit(3)
 
-  // Compacting would make room for the first of these, and not for the second.
-  expect store.pages_short(4096) == 0 and store.pages_short(2100) == 7
-  expect store.put([u8(1); 4096]) fails :out_of_handles
-  expect store.put([u8(1); 2100]) fails :out_of_handles
+  // Compacting would make room for the first of these, and not the second. The third never fits.
+  expect store.pages_short(4096) == 0 and store.pages_short(1100) == 2
+  expect store.pages_short(2100) fails :never_fits(8)
+  for size in [4096, 1100, 2100] {
+    expect store.put(List.filled(size, u8(1))) fails :out_of_handles
+  }
+
   expect store.put([u8(1); 4097]) fails :too_large(4097)
   expect store.pages() == 3 and store.reclaimable_pages() == 1
 }
 
-test "running out of handles comes before never fitting" {
+test "running out of handles comes before never fitting, except when asking first" {
   var store = Store { pool: Pool.new(8), handles: HandleTable.new(1) }
   store.set_page_limit(7)
   tern = store.put("tern")
   expect store.put([u8(1); 2100]) fails :out_of_handles
+  expect store.pages_short(2100) fails :never_fits(8)
   expect store.remove(tern)
   expect store.put([u8(1); 2100]) fails :never_fits(8)
 }

@@ -125,7 +125,14 @@ pub fn ask_first(store: Store, size: Int) -> Size {
 pub fn is_asking_misleading(edit store: Store, blob: [u8]) -> Bool {
   claim not result
 
-  short = store.pages_short(blob.size)
+  short = store.pages_short(blob.size) catch warning {
+    _ = store.put(blob) catch refusal {
+      return refusal is not :out_of_handles and refusal != warning
+    }
+
+    return true
+  }
+
   _ = store.put(blob) catch refusal {
     return refusal is not :out_of_handles and (short == 0 or refusal != :full(short))
   }

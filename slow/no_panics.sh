@@ -23,6 +23,8 @@ fn main() {
   Console.print("{store.compact_in_part(1)} and {store.compact()} released")
   store.set_page_limit(1)
   Console.print("{store.pages_short(page_size)} short of {store.page_limit() else 0}")
+  asked = Env.args().first()?.to_int() else 0
+  if asked >= 0 { Console.print("{store.pages_short(asked)} short for {asked} bytes") }
   store.lift_page_limit()
   Console.print("{store.read_into(handle, edit buffer) == store.size_of(handle)}")
   Console.print("{store.get(handle) is not none} {store.remove(handle)}")

@@ -278,8 +278,34 @@ test "a put that never fits compacts nothing, and succeeds once the limit is lif
   expect checked.pages() == (14, 3)
 }
 
-test "asking first about a page that grew when it was compressed doesn't stop the program" {
+test "asking first about a page that grew when it was compressed fails as too large" {
   var rng = random.new(1)
   grown = rng.bytes(4097)
-  _ = Store.new().pages_short(grown.size)
+  expect Store.new().pages_short(grown.size) fails :too_large(4097)
+}
+
+test "asking first takes any size, and fails just where a put would" {
+  var store = Store.new()
+  expect store.pages_short(2100) == 0 and store.pages_short(4096) == 0
+  for size in [4097, 1_000_000, Int.max_value()] {
+    expect store.pages_short(size) fails :too_large(reported) and reported == size
+  }
+
+  store.set_page_limit(7)
+  expect store.pages_short(2900) == 0
+  expect store.pages_short(2100) fails :never_fits(8)
+  expect store.pages_short(4097) fails :too_large(4097)
+}
+
+test "asking first needs no memory, even when it fails" {
+  (has_limit, expected) = each((false, 2), (true, 3))
+  var store = Store.new(), refusals = 0
+  if has_limit { store.set_page_limit(7) }
+  allocated = sim.bytes_allocated(() => {
+    for size in [2100, 2900, 4096, 4097, 1_000_000] {
+      _ = store.pages_short(size) catch _ { refusals += 1 }
+    }
+  })
+
+  expect allocated == 0 and refusals == expected
 }

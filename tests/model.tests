@@ -56,8 +56,16 @@ unique type Pair {
 fn Pair.new(max_pages: Int) -> Pair { Pair { store: Store.new(max_pages), max_pages } }
 
 fn Pair.put(edit self, blob: [u8]) {
+  if blob.size > 4096 {
+    expect @store.pages_short(blob.size) fails :too_large(asked) and asked == blob.size
+    expect @store.put(blob) fails :too_large(reported) and reported == blob.size
+    @check_pages()
+    return
+  }
+
   (pages, slots) = shape_for(blob.size, @max_pages)
   if @limit is some(limit) and pages > limit {
+    expect @store.pages_short(blob.size) fails :never_fits(asked) and asked == pages
     expect @store.put(blob) fails :never_fits(reported) and reported == pages
     @check_pages()
     return
@@ -206,7 +214,7 @@ fn Pair.check_blobs(self) {
 }
 
 // With so few sizes, steps often meet in the same groups.
-const sizes = [0, 700, 2100, 3000, 3072, 4096]
+const sizes = [0, 700, 2100, 3000, 3072, 4096, 4097]
 
 type Step =
   | put(u8, u8)
@@ -224,7 +232,7 @@ test "a store agrees with a Map, whatever is done to it" (steps: Steps, length: 
   var pair = Pair.new(8 - Int(length % 8)), rng = random.new(1)
   for step in steps {
     match step {
-      :put(size, count) => for _ in 0..=count % 20 { pair.put(rng.bytes(sizes[size % 6])) }
+      :put(size, count) => for _ in 0..=count % 20 { pair.put(rng.bytes(sizes[size % 7])) }
       :remove(pick) => pair.remove(pick)
       :thin_out(gap) => for i in 0..pair.handles.size by Int(gap % 4) + 2 { pair.remove(i) }
       :compact => pair.compact()
