@@ -205,6 +205,12 @@ pub fn Store.pages_short(self, size: ByteCount) -> Size fails PutError {
 // Returns how many pages over the limit a put of this size would go, if nothing were compacted. It
 // fails if the put would go over even in an empty store.
 fn Store.excess_for(self, size: BlobSize) -> Size fails PutError {
+  claim if @never_fits(size) {
+    fails :never_fits(reported) and reported == @layout_of(size).pages
+  } else {
+    succeeds and result == @pool.excess(@layout_of(size))
+  }
+
   limit = @pool.limit else return 0
   pages = @pool.group_pages_for(size)
   if pages > limit { fail :never_fits(pages) }
@@ -277,7 +283,10 @@ pub fn Store.put(edit self, blob: [u8]) -> Handle fails PutError {
   claim if fails :full(_) { was.blob_count > 0 }
   claim if fails { identical(self, was) }
 
+  proof pool.pages_need_blobs(@pool)
+  proof pool.spare_pages_are_never_negative(@pool)
   owner = @make_room(blob.size)
+  prove @handles.matches(@pool) and @handles.live(owner) is none
   place = @pool.store(blob, owner)
   handle = @handles.insert(blob.size, place)
   @blob_count += 1
@@ -349,6 +358,7 @@ pub fn Store.remove(edit self, handle: Handle) -> Bool {
   claim result == (was.blob(handle) is not none)
   claim @blob(handle) is none and @differs_only_in(handle, was)
   claim @pages() <= was.pages()
+  claim if was.has_handles_left() { @has_handles_left() }
   claim if was.blob(handle) is some(blob) {
     was.has_issued(handle)
       and @blob_count == was.blob_count - 1
@@ -447,6 +457,8 @@ pub spec fn Store.blob(self, handle: Handle) -> List<u8>? {
 // Whether the store has returned this handle, even if its blob has been removed since.
 pub spec fn Store.has_issued(self, handle: Handle) -> Bool { @handles.has_issued(handle) }
 
+pub spec fn Store.has_handles_left(self) -> Bool { not @handles.is_used_up() }
+
 // Whether every other handle leads to just what it did.
 pub spec fn Store.differs_only_in(self, handle: Handle, was: Store) -> Bool {
   every other: Handle { other == handle or @blob(other) == was.blob(other) }
@@ -478,7 +490,7 @@ spec fn Store.has_no_new_room(self, was: Store) -> Bool {
 spec fn Store.fewest_pages(self) -> Int { @pool.pages - @pool.spare_pages(@pool.rankings.size) }
 
 // Whether this size's group has more pages than the limit.
-spec fn Store.never_fits(self, size: BlobSize) -> Bool {
+pub spec fn Store.never_fits(self, size: BlobSize) -> Bool {
   @pool.limit is some(limit) and @layout_of(size).pages > limit
 }
 

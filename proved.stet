@@ -104,7 +104,12 @@ pub fn is_removing_in_vain(edit store: Store, blob: [u8], handles: [Handle]) -> 
   claim if succeeds { not result }
 
   _ = store.put(blob) catch :full(_) {
-    for handle in handles { _ = store.remove(handle) }
+    for handle in handles {
+      invariant store.has_handles_left() and not store.never_fits(blob.size)
+
+      _ = store.remove(handle)
+    }
+
     if store.blob_count > 0 { return false }
     _ = store.put(blob) catch _ { return true }
   }
