@@ -68,13 +68,16 @@ pub fn compact_in_part(edit pool: Pool, edit handles: HandleTable, wanted: Int) 
     invariant keeps_blobs(pool, handles, was, old handles)
     invariant released == was.pages - pool.pages and released < max(wanted + longest_group, 1)
 
-    // Only spare groups go, from the sparse end of each ranking, and only if pages are wanted.
+    // Only spare groups go.
     invariant released == spare - pool.spare_pages(pool.rankings.size)
+
+    // They go from the sparse end of each ranking, which is why the fullest are kept.
     invariant every class, ranking in pool.rankings {
       ranking.order.is_prefix_of(was.rankings[class].order)
         and (was.rankings[class].surplus() > 0 or identical(ranking, was.rankings[class]))
     }
 
+    // Nothing moves unless pages are wanted.
     invariant if wanted <= 0 { identical(pool, was) and identical(handles, old handles) }
     decreases pool.pages
 
