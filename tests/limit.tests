@@ -1,8 +1,9 @@
 // Compacting in part, and the limit on pages. A group holds 256 blobs of 100 bytes in 7 pages, 11
 // of 1,100 in 3, 2 of 2,048 in 1, 15 of 2,100 in 8, 7 of 2,900 in 5, or 1 of 4,096 in 1.
-import densestore { Handle, LimitTooLow, PutError, Store, layout_for }
+import densestore { Handle, LimitTooLow, Store, layout_for }
 import random
 import sim
+import /bench/eviction { put_newest }
 
 // A store, and the blobs that should be in it. Each of these methods ends by reading them all back.
 unique type Checked {
@@ -196,20 +197,6 @@ test "asking, the calls about the limit and a put that fails need no memory" {
   })
 
   expect allocated == 0 and refusals == 4 and store.page_limit() is none
-}
-
-// This is README.md's loop, word for word.
-fn put_newest(edit store: Store, edit handles: Deque<Handle>, blob: [u8]) {
-  loop {
-    handle = store.put(blob) catch :full(short) {
-      oldest = handles.pop_front() else fail PutError.full(short)
-      _ = store.remove(oldest)
-      continue
-    }
-
-    handles.push_back(handle)
-    return
-  }
 }
 
 // Sets a limit of 7, and takes all of it with 100 blobs of 100 bytes. It returns their handles.

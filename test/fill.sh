@@ -1,0 +1,39 @@
+#!/bin/sh
+# Follows README.md's advice on which longest group to choose for a limit, and checks that the store
+# then fills about as much of its limit as it would with the best choice.
+set -e
+
+work=$(mktemp -d)
+trap 'rm -rf "$work"' EXIT
+stet build bench/fill.stet -o "$work/fill"
+"$work/fill" 256 1024 > "$work/measured"
+cat "$work/measured"
+
+# The advice is in rows such as "| 128 to 767 | `Store.new(2)` |". Without any, a reader would keep
+# the default of 8.
+awk -F '|' '
+  function number(text) { gsub(/,|Store\.new\(|`/, "", text); return text + 0 }
+
+  FILENAME == "README.md" {
+    if ($2 ~ /^ [0-9]/ && $3 ~ /^ `Store\.new\([1-8]\)` $/) {
+      from[++rows] = number($2)
+      choice[rows] = number($3)
+    }
+
+    next
+  }
+
+  FNR > 2 {
+    limit = number($2)
+    advised = 8
+    for (row = 1; row <= rows; row++) if (limit >= from[row]) advised = choice[row]
+    for (other = 1; other <= 8; other++) {
+      if (number($(other + 2)) > number($(advised + 2)) + 3) {
+        print "At " limit " pages, the advised " advised " fills" $(advised + 2) "and " other " fills" $(other + 2)
+        failed = 1
+      }
+    }
+  }
+
+  END { exit failed }
+' README.md "$work/measured"
