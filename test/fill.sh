@@ -1,12 +1,20 @@
 #!/bin/sh
 # Follows README.md's advice on which longest group to choose for a limit, and checks that the store
-# then fills about as much of its limit as it would with the best choice.
+# then fills within 3 points as much of its limit as it would with the best choice.
 set -e
 
 work=$(mktemp -d)
 trap 'rm -rf "$work"' EXIT
 stet build bench/fill.stet -o "$work/fill"
-"$work/fill" 256 1024 > "$work/measured"
+
+# These go up from 64 pages in steps of a half or a third, with the page below each one too, since
+# advice is at its worst just before it changes.
+limits=64
+for power in 64 128 256 512 1024 2048 4096 8192; do
+  limits="$limits $((power * 3 / 2 - 1)) $((power * 3 / 2)) $((power * 2 - 1)) $((power * 2))"
+done
+
+"$work/fill" $limits > "$work/measured"
 cat "$work/measured"
 
 # The advice is in rows such as "| 128 to 767 | `Store.new(2)` |". Without any, a reader would keep
