@@ -78,6 +78,33 @@ Removing blobs can always make room for a put that's `:full`. If a size's group 
 
 Compacting in part looks at the sparsest group of each size whose blobs fit in one group fewer. It empties the one with the fewest blobs for each of its pages, or on a tie the one with smaller slots, and then looks again. It releases whole groups, so it may give back up to seven pages more than it needs to.
 
+### Which longest group to choose
+Each size in use needs a whole group, so with mixed sizes and a small limit, long groups leave a full store mostly empty. Choose by your limit:
+
+| Limit, in pages | Choose |
+|-|-|
+| 64 to 127 | `Store.new(1)` |
+| 128 to 767 | `Store.new(2)` |
+| 768 to 2,047 | `Store.new(3)` |
+| 2,048 to 8,191 | `Store.new(4)` |
+| 8,192 and up | `Store.new(8)` |
+
+That was within 3 points of the best choice at every limit that was tried, with the loop above and blobs spread evenly from 30 to 2,800 bytes. These are the shares of the limit that the blobs filled, on average. To repeat them, run `stet build bench/fill.stet -o tmp/fill && tmp/fill`, which also takes other limits as arguments.
+
+| Limit | Groups of 1 | Up to 2 | 3 | 4 | 5 | 6 | 7 | 8 |
+|-|-|-|-|-|-|-|-|-|
+| 64 | 56% | 53% | 32% | 22% | 13% | 11% | 8% | 7% |
+| 128 | 61% | 64% | 45% | 32% | 17% | 14% | 10% | 8% |
+| 256 | 65% | 75% | 65% | 52% | 29% | 23% | 13% | 11% |
+| 512 | 68% | 82% | 81% | 75% | 62% | 54% | 32% | 23% |
+| 1,024 | 70% | 85% | 88% | 86% | 82% | 79% | 72% | 68% |
+| 2,048 | 70% | 87% | 91% | 91% | 90% | 89% | 86% | 85% |
+| 4,096 | 70% | 87% | 92% | 93% | 93% | 93% | 92% | 91% |
+| 8,192 | 70% | 87% | 93% | 94% | 95% | 95% | 95% | 94% |
+| 16,384 | 70% | 88% | 93% | 94% | 96% | 96% | 96% | 96% |
+
+If your blobs have only a few sizes, they need only a few groups, so long ones pay at a smaller limit.
+
 ## Speed and memory
 Putting, reading and removing take constant time, apart from the occasional growth of a table. Compacting takes time for each blob that it moves, whether you ask for it or the limit does, and emptying for each page that it releases and for the size of the tables. These are one machine's times for a million blobs of about 1,500 bytes, where most of the time goes on cache misses. To repeat them, run `stet build bench/main.stet -o tmp/bench && tmp/bench 1048576`.
 
@@ -132,6 +159,7 @@ The proofs stop here:
 
 ## What's only tested
 - That the store packs real sizes tightly. test/scale.sh checks the contents and density of a store of 262,144 blobs, and runs one at its limit.
+- The advice on which longest group to choose. test/fill.sh checks it at 33 limits from 64 to 16,384 pages, and repeats its figures.
 - That `clear` gives back the tables. A test checks that filling an emptied store asks for just as much memory as filling a new one, and its size was measured by hand.
 - That a `put` which fails needs no memory from start to finish.
 - That a page is 4,096 bytes, sizes are rounded to 16, and groups have up to 8 pages by default. The claims share those constants with the code.

@@ -1,11 +1,18 @@
 #!/bin/sh
 # Follows README.md's advice on which longest group to choose for a limit, and checks that the store
-# then fills within 3 points as much of its limit as it would with the best choice.
+# then fills within 3 points as much of its limit as it would with the best choice. It also checks
+# that README.md's figures are the ones that the benchmark prints.
 set -e
 
 work=$(mktemp -d)
 trap 'rm -rf "$work"' EXIT
 stet build bench/fill.stet -o "$work/fill"
+
+"$work/fill" > "$work/table"
+if grep -vxFf README.md "$work/table"; then
+  echo "README.md doesn't have the rows above"
+  exit 1
+fi
 
 # These go up from 64 pages in steps of a half or a third, with the page below each one too, since
 # advice is at its worst just before it changes.
