@@ -15,6 +15,7 @@ worst_page=$ordinary_page
 work=$(mktemp -d)
 trap 'rm -rf "$work"' EXIT
 stet build bench/memory.stet -o "$work/plain"
+stet build bench/memory_with_tasks.stet -o "$work/tasks"
 
 failed=0
 check() {
@@ -28,6 +29,15 @@ check() {
     "$((used / 1024)) KB of $((allowed / 1024)), or $((used / limit)) bytes a page: $verdict"
 }
 
-check plain ordinary 355000 8  # This holds a million blobs.
-check plain tiny 8192 8
+for program in plain tasks; do
+  check $program ordinary 355000 8  # This holds a million blobs.
+
+  # Most of these limits are just past where one heap or the other grows the table of handles.
+  for limit in 64 350 1025 2800 4097 8192; do
+    for workload in ordinary tiny refilled shrinking; do
+      for length in 1 8; do check $program $workload $limit $length; done
+    done
+  done
+done
+
 exit $failed
