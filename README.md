@@ -42,7 +42,7 @@ fn main() {
 Use a handle only with the store that it came from, since another may read it as one of its own. demo/main.stet is a longer example: `stet build demo/main.stet -o tmp/demo && tmp/demo`.
 
 ## Living at a limit
-Pages come from the program's heap, and a limit is how you bound them. It counts `pages()`, and not the store's tables. When a `put` needs a new group that would go over, the store first compacts in part by the excess. If even a whole compaction wouldn't be enough, the `put` fails and changes nothing, and it's up to you what to remove.
+Pages come from the program's heap, and a limit is how you bound them. It counts `pages()`, and not the store's tables, so see "How much memory to allow" below. When a `put` needs a new group that would go over, the store first compacts in part by the excess. If even a whole compaction wouldn't be enough, the `put` fails and changes nothing, and it's up to you what to remove.
 
 ```stet
 import me/densestore { Handle, PutError, Store }
@@ -105,6 +105,18 @@ That was within 3 points of the best choice at every limit that was tried, with 
 
 If your blobs have only a few sizes, they need only a few groups, so long ones pay at a smaller limit.
 
+### How much memory to allow
+**Allow 4 MB, plus 5 KB for each page of the limit with ordinary sizes, or 16 KB for each page at the worst.** So 64 MB is enough for a limit of 12,288 pages, or 3,840 at the worst.
+
+Ordinary sizes are those spread evenly from 30 to 2,800 bytes. The worst are blobs of 16 bytes or fewer, whose tables take more than their pages do. Use that figure if the store may ever fill up with small blobs, since only `clear` shrinks the tables.
+
+The rule is measured, and nothing enforces it. It covers how much the store raised its process's peak resident memory on 64-bit Linux, including its tables and the heap's own costs. With limits of 1,024 pages and up, that was 4.1 to 4.6 KB a page for ordinary sizes, and 8.4 to 12.9 KB for the worst workloads found. A program that uses tasks has a different heap, and is usually nearer the higher figures. To repeat them, run `test/memory.sh`.
+
+It leaves out:
+- The handles that you keep. Each takes 16 bytes, and a page can hold 256 blobs, so they can add 4 KB a page, and more while a list of them grows.
+- The rest of your program, including the copies that `get` returns. Don't count on it being able to use the pages that the store has just released, since the heap may keep them for a while.
+- Address space that the heap has reserved but not touched.
+
 ## Speed and memory
 Putting, reading and removing take constant time, apart from the occasional growth of a table. Compacting takes time for each blob that it moves, whether you ask for it or the limit does, and emptying for each page that it releases and for the size of the tables. These are one machine's times for a million blobs of about 1,500 bytes, where most of the time goes on cache misses. To repeat them, run `stet build bench/main.stet -o tmp/bench && tmp/bench 1048576`.
 
@@ -124,7 +136,7 @@ On a machine where the compaction took 150 ms, emptying the store of all million
 Those blobs fill 98% of the pages. After half are removed at random they fill 53%, and after a compaction 98% again.
 
 - Each size in use keeps at least one group, and one of each comes to 591 pages. So a store of a few megabytes is smaller with `Store.new(4)`, where that's 175.
-- `pages()` doesn't count the store's own tables, which take about 30 bytes a blob at these sizes, and over 100 for a blob that has a page to itself. The tables of handles and groups are reused, and only `clear` shrinks them. An emptied store takes about 30 KB, as a new one does.
+- `pages()` doesn't count the store's own tables, which "How much memory to allow" covers. The tables of handles and groups are reused, and only `clear` shrinks them. An emptied store takes about 30 KB, as a new one does.
 - A `Handle` takes 16 bytes. Half of that says which filling of the store it's from, so that an emptied store needn't remember its old handles.
 - A released page goes back to the program's heap, which decides when to return it to the system.
 
@@ -160,6 +172,7 @@ The proofs stop here:
 ## What's only tested
 - That the store packs real sizes tightly. test/scale.sh checks the contents and density of a store of 262,144 blobs, and runs one at its limit.
 - The advice on which longest group to choose. test/fill.sh checks it at 33 limits from 64 to 16,384 pages, and repeats its figures.
+- The rule for how much memory to allow. test/memory.sh checks it on four workloads, which needn't include the very worst.
 - That `clear` gives back the tables. A test checks that filling an emptied store asks for just as much memory as filling a new one, and its size was measured by hand.
 - That a `put` which fails needs no memory from start to finish.
 - That a page is 4,096 bytes, sizes are rounded to 16, and groups have up to 8 pages by default. The claims share those constants with the code.

@@ -7,10 +7,10 @@ if [ ! -r /proc/self/status ]; then
   exit 0
 fi
 
-# README.md gives about 30 bytes a blob, and a page holds about three.
-fixed=0
-ordinary_page=$((4096 + 3 * 30))
-worst_page=$ordinary_page
+# This is README.md's rule.
+fixed=$((4 * 1024 * 1024))
+ordinary_page=$((5 * 1024))
+worst_page=$((16 * 1024))
 
 work=$(mktemp -d)
 trap 'rm -rf "$work"' EXIT
