@@ -1,0 +1,26 @@
+#!/bin/sh
+# Checks the largest block that a store needs in one piece against what README.md says. The heap
+# grows a large list with mremap, so those calls give the sizes of the store's tables.
+set -e
+
+if ! strace -o /dev/null true 2> /dev/null; then
+  echo "it needs strace" > "${SKIP_FILE:-/dev/stderr}"
+  exit 0
+fi
+
+work=$(mktemp -d)
+trap 'rm -rf "$work"' EXIT
+stet build bench/memory.stet -o "$work/memory"
+
+failed=0
+check() {
+  workload=$1 limit=$2 allowed=$3
+  strace -e trace=mremap -o "$work/calls" "$work/memory" "$workload" "$limit" 1 > /dev/null
+  largest=$(grep '^mremap' "$work/calls" | cut -d , -f 3 | sort -n | tail -n 1)
+  echo "$workload, $limit pages: a block of$largest bytes, where $allowed are allowed"
+  test "$largest" -le "$allowed" || failed=1
+}
+
+# README.md says that nothing needs adjacent memory, so no block is larger than a page.
+check tiny 3907 4096  # This holds a million blobs.
+exit $failed
