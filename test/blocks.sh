@@ -22,5 +22,8 @@ check() {
 }
 
 # README.md says that nothing needs adjacent memory, so no block is larger than a page.
-check tiny 3907 4096  # This holds a million blobs.
+# A page of tiny blobs has 256 handles, and with ordinary ones the table of groups is the larger.
+# At 3,907 pages there are a million blobs, and the other limits are just past where a table doubles.
+for limit in 681 1361 2721 3907 5441; do check tiny $limit 4096; done
+for limit in 5377 10753 21505 43009 86017; do check ordinary $limit 4096; done
 exit $failed
