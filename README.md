@@ -1,5 +1,7 @@
 # densestore
-An allocator for compressed pages. It links up to eight scattered 4,096-byte pages into a group and lays equal slots across them, so a blob can straddle two pages and nothing needs adjacent memory. Each size, rounded up to a multiple of 16, gets the group length that wastes the smallest fraction. For example, a page holds only one blob of 2,100 bytes, but a group of eight holds fifteen.
+An allocator for compressed pages. It links up to eight scattered 4,096-byte pages into a group and lays equal slots across them, so a blob can straddle two pages and no two pages need to be adjacent. Each size, rounded up to a multiple of 16, gets the group length that wastes the smallest fraction. For example, a page holds only one blob of 2,100 bytes, but a group of eight holds fifteen.
+
+Only the pages may be scattered. Each of the store's tables has to be in one block, which reaches 16 MB for a million blobs, as "What has to be in one block" explains.
 
 Add it to a program with `stet add PATH/TO/THIS/FOLDER me/densestore`.
 
@@ -140,6 +142,21 @@ Those blobs fill 98% of the pages. After half are removed at random they fill 53
 - A `Handle` takes 16 bytes. Half of that says which filling of the store it's from, so that an emptied store needn't remember its old handles.
 - A released page goes back to the program's heap, which decides when to return it to the system.
 
+### What has to be in one block
+Each page is an allocation of its own, and may be anywhere. Each of these tables needs one block of adjacent addresses:
+
+| Table | It holds | Its block takes |
+|-|-|-|
+| Handles | 12 bytes a blob | Up to 25 bytes a blob |
+| Groups | 96 bytes a group | Up to 200 bytes a group |
+| Where each group stands, and each size's order of fullness | 4 bytes a group in each | About twice that at most |
+| Each group's slots | 8 bytes a slot | Up to 2 KB |
+| Those that every store starts with | | About 30 KB between them |
+
+The first three go by the most blobs or groups that the store has held since it was new or emptied. A full one doubles during a `put`, which may need the old block and the new one at once. A million blobs of any size took a block of 16 MB for their handles, and 262,144 whole pages, each in a group of its own, took one of 32 MB for their groups. With a limit, the largest block is at most about 200 bytes for each page of it with ordinary sizes, and 6.3 KB at the worst.
+
+Apart from that, the heap may ask the system for many pages at once. In a store of 1.5 GB, it asked for up to 24 MB at a time.
+
 ## What's proved
 These hold for every store, after any calls, apart from the gaps listed below them. A *layout* is a group's length and the size of its slots, and sizes with the same layout share their groups. The claims are in densestore.stet, and those about whole histories are in proved.stet.
 - **Every blob returns byte for byte** until it's removed or the store is emptied, even if it's split between two pages. `put` and `remove` leave every other blob as it was. Compacting, in whole or in part, and setting or lifting the limit leave them all.
@@ -173,6 +190,7 @@ The proofs stop here:
 - That the store packs real sizes tightly. test/scale.sh checks the contents and density of a store of 262,144 blobs, and runs one at its limit.
 - The advice on which longest group to choose. test/fill.sh checks it at 33 limits from 64 to 16,384 pages, and repeats its figures.
 - The rule for how much memory to allow. test/memory.sh checks it on four workloads, which needn't include the very worst.
+- How large the blocks get. test/blocks.sh checks the tables of handles and groups, if strace is installed. The other tables' sizes are worked out from the code.
 - That `clear` gives back the tables. A test checks that filling an emptied store asks for just as much memory as filling a new one, and its size was measured by hand.
 - That a `put` which fails needs no memory from start to finish.
 - That a page is 4,096 bytes, sizes are rounded to 16, and groups have up to 8 pages by default. The claims share those constants with the code.

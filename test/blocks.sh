@@ -21,9 +21,9 @@ check() {
   test "$largest" -le "$allowed" || failed=1
 }
 
-# README.md says that nothing needs adjacent memory, so no block is larger than a page.
-# A page of tiny blobs has 256 handles, and with ordinary ones the table of groups is the larger.
-# At 3,907 pages there are a million blobs, and the other limits are just past where a table doubles.
-for limit in 681 1361 2721 3907 5441; do check tiny $limit 4096; done
-for limit in 5377 10753 21505 43009 86017; do check ordinary $limit 4096; done
+# README.md allows 25 bytes a blob for the table of handles, and 200 a group for that of groups. Each
+# page here is a group, and holds 256 tiny blobs or about three ordinary ones. At 3,907 pages there
+# are a million blobs, and the other limits are just past where a table doubles.
+for limit in 681 1361 2721 3907 5441; do check tiny $limit $((limit * 256 * 25)); done
+for limit in 5377 10753 21505 43009 86017; do check ordinary $limit $((limit * 200)); done
 exit $failed
