@@ -1,7 +1,7 @@
 # densestore
 An allocator for compressed pages. It links up to eight scattered 4,096-byte pages into a group and lays equal slots across them, so a blob can straddle two pages and no two pages need to be adjacent. Each size, rounded up to a multiple of 16, gets the group length that wastes the smallest fraction. For example, a page holds only one blob of 2,100 bytes, but a group of eight holds fifteen.
 
-Only the pages may be scattered. Each of the store's tables has to be in one block, which reaches 16 MB for a million blobs, as "What has to be in one block" explains.
+Only the pages may be scattered. Each of the store's tables has to be in one block, such as one of 16 MB for the handles of a million blobs. "What has to be in one block" says how large they get.
 
 Add it to a program with `stet add PATH/TO/THIS/FOLDER me/densestore`.
 
@@ -112,7 +112,7 @@ If your blobs have only a few sizes, they need only a few groups, so long ones p
 
 Ordinary sizes are those spread evenly from 30 to 2,800 bytes. The worst are blobs of 16 bytes or fewer, whose tables take more than their pages do. Use that figure if the store may ever fill up with small blobs, since only `clear` shrinks the tables.
 
-The rule is measured, and nothing enforces it. It covers how much the store raised its process's peak resident memory on 64-bit Linux, including its tables and the heap's own costs. With limits of 1,024 pages and up, that was 4.1 to 4.6 KB a page for ordinary sizes, and 8.4 to 12.9 KB for the worst workloads found. A program that uses tasks has a different heap, and is usually nearer the higher figures. To repeat them, run `test/memory.sh`.
+The rule is measured, and nothing enforces it. It covers how much the store raised its process's peak resident memory on 64-bit Linux, including its tables and the heap's own costs. With limits of over 1,000 pages, that was 4.1 to 4.5 KB a page for ordinary sizes, and 8.4 to 12.9 KB for three workloads of small blobs. A program that uses tasks has a different heap, and is usually nearer the higher figures. To repeat them, run `test/memory.sh`.
 
 It leaves out:
 - The handles that you keep. Each takes 16 bytes, and a page can hold 256 blobs, so they can add 4 KB a page, and more while a list of them grows.
@@ -153,7 +153,7 @@ Each page is an allocation of its own, and may be anywhere. Each of these tables
 | Each group's slots | 8 bytes a slot | Up to 2 KB |
 | Those that every store starts with | | About 30 KB between them |
 
-The first three go by the most blobs or groups that the store has held since it was new or emptied. A full one doubles during a `put`, which may need the old block and the new one at once. A million blobs of any size took a block of 16 MB for their handles, and 262,144 whole pages, each in a group of its own, took one of 32 MB for their groups. With a limit, the largest block is at most about 200 bytes for each page of it with ordinary sizes, and 6.3 KB at the worst.
+The first three go by the most blobs or groups that the store has held since it was new or emptied. A full one doubles during a `put`, which may need the old block and the new one at once. A million blobs took a block of 16 MB for their handles, and 262,144 whole pages, each in a group of its own, took one of 32 MB for their groups. With a limit, the largest block is at most about 200 bytes for each page of it with ordinary sizes, and 6.3 KB at the worst.
 
 Apart from that, the heap may ask the system for many pages at once. In a store of 1.5 GB, it asked for up to 24 MB at a time.
 
