@@ -1,69 +1,9 @@
-// Compacting in part, and the limit on pages. A group holds 256 blobs of 100 bytes in 7 pages, 11
-// of 1,100 in 3, 2 of 2,048 in 1, 15 of 2,100 in 8, 7 of 2,900 in 5, or 1 of 4,096 in 1.
-import densestore { Handle, LimitTooLow, Store, layout_for }
+// Compacting in part, and the limit on pages.
+import densestore { Handle, LimitTooLow, Store }
 import random
 import sim
 import /bench/eviction { put_newest }
-
-// A store, and the blobs that should be in it. Each of these methods ends by reading them all back.
-unique type Checked {
-  store: Store = Store.new(),
-  blobs: Map<Handle, List<u8>> = Map(),
-  rng: random.Rng = random.new(1),
-}
-
-fn Checked.read_back(self) {
-  expect @store.blob_count == @blobs.size
-  for handle, blob in @blobs { expect @store.get(handle) == blob }
-}
-
-fn Checked.put(edit self, size: Size) -> ignorable Handle {
-  blob = @rng.bytes(size)
-  handle = @store.put(blob)
-  @blobs[handle] = blob
-  @read_back()
-  handle
-}
-
-fn Checked.remove(edit self, handle: Handle) {
-  expect @store.remove(handle) and @blobs.swap_remove(handle) is not none
-  @read_back()
-}
-
-fn Checked.compact_in_part(edit self, wanted: Int) -> Size {
-  released = @store.compact_in_part(wanted)
-  @read_back()
-  released
-}
-
-fn Checked.set_limit(edit self, limit: Int) {
-  @store.set_page_limit(limit)
-  @read_back()
-}
-
-// Fills a group for each count, and then removes blobs until each group has that many left.
-fn Checked.add_groups(edit self, size: Size, counts: [Int]) {
-  slots = layout_for(size).slots
-  handles = List.filled_by(counts.size * slots, _ => @put(size))
-  for i, handle in handles {
-    if i % slots >= counts[i / slots] { @remove(handle) }
-  }
-}
-
-// The pages that the store holds, and how many of them are reclaimable.
-fn Checked.pages(self) -> (Int, Int) {
-  @read_back()
-  (@store.pages(), @store.reclaimable_pages())
-}
-
-fn sparse_store() -> Checked {
-  var checked = Checked {}
-  checked.add_groups(1100, [1, 2])
-  checked.add_groups(2100, [4, 5])
-  checked.add_groups(2900, [3, 3])
-  expect checked.pages() == (32, 16)
-  checked
-}
+import ./checked { Checked, sparse_store }
 
 test "compacting in part takes the groups with the fewest blobs for each page first" {
   var checked = sparse_store()
@@ -82,7 +22,7 @@ test "compacting in part stops as soon as it has enough" {
 }
 
 test "of two sizes that would move as many blobs for each page, the smaller goes first" {
-  var checked = Checked {}
+  var checked = Checked.new()
   for (size, left) in each([(1100, 3), (2048, 1)], [(2048, 1), (1100, 3)]) {
     checked.add_groups(size, [left, left])
   }
@@ -92,7 +32,7 @@ test "of two sizes that would move as many blobs for each page, the smaller goes
 }
 
 test "a sparse group is passed over if its size can't spare it" {
-  var checked = Checked {}
+  var checked = Checked.new()
   checked.add_groups(2100, [15, 1])
   checked.add_groups(2900, [4, 3])
   expect checked.compact_in_part(1) == 5
@@ -106,10 +46,10 @@ test "compacting in part needs no memory" {
 }
 
 test "a put is refused at the limit, until a blob is removed or the limit is lifted" {
-  var checked = Checked {}
+  var checked = Checked.new()
   expect checked.store.page_limit() is none
   checked.set_limit(8)
-  handles = List.filled_by(15, _ => checked.put(2100))
+  handles = checked.put_many(15, 2100)
   expect checked.pages() == (8, 0)
   expect checked.put(2100) fails :full(8)
   expect checked.put(4096) fails :full(1)
@@ -125,7 +65,7 @@ test "a put is refused at the limit, until a blob is removed or the limit is lif
 }
 
 test "a put never makes do with a shorter group" {
-  var checked = Checked {}
+  var checked = Checked.new()
   checked.set_limit(0)
   expect checked.put(0) fails :never_fits(1)
   checked.set_limit(7)
@@ -165,7 +105,7 @@ test "a new limit compacts by the excess, or is refused and changes nothing" {
 }
 
 test "asking first says how short a put would be, and a put that's full compacts nothing" {
-  var checked = Checked {}
+  var checked = Checked.new()
   checked.add_groups(1100, [1, 1])
   checked.set_limit(10)
   expect checked.store.pages_short(1100) == 0 and checked.store.pages_short(2900) == 0
@@ -200,21 +140,21 @@ test "asking, the calls about the limit and a put that fails need no memory" {
 }
 
 // Sets a limit of 7, and takes all of it with 100 blobs of 100 bytes. It returns their handles.
-fn Checked.fill_seven_pages(edit self) -> Deque<Handle> {
+fn fill_seven_pages(edit checked: Checked) -> Deque<Handle> {
   var handles = Deque<Handle>()
-  @set_limit(7)
-  for _ in 0..100 { handles.push_back(@put(100)) }
+  checked.set_limit(7)
+  for handle in checked.put_many(100, 100) { handles.push_back(handle) }
   handles
 }
 
 test "README.md's loop removes nothing for a blob that can never fit" {
-  var checked = Checked {}, handles = checked.fill_seven_pages()
+  var checked = Checked.new(), handles = fill_seven_pages(edit checked)
   expect put_newest(edit checked.store, edit handles, [u8(1); 2100]) fails :never_fits(8)
   expect handles.size == 100 and checked.pages() == (7, 0)
 }
 
 test "README.md's loop removes every blob, if that's what it takes to make room" {
-  var checked = Checked {}, handles = checked.fill_seven_pages()
+  var checked = Checked.new(), handles = fill_seven_pages(edit checked)
   expect checked.put(2900) fails :full(5)
   put_newest(edit checked.store, edit handles, [u8(1); 2900])
   expect handles.size == 1 and checked.store.blob_count == 1 and checked.store.pages() == 5
@@ -222,8 +162,8 @@ test "README.md's loop removes every blob, if that's what it takes to make room"
 }
 
 test "a put that never fits needs no memory, and is only full once the limit allows its group" {
-  var checked = Checked {}, refusals = 0
-  _ = checked.fill_seven_pages()
+  var checked = Checked.new(), refusals = 0
+  _ = fill_seven_pages(edit checked)
   allocated = sim.bytes_allocated(() => {
     _ = checked.store.put([u8(1); 2100]) catch :never_fits(8) { refusals += 1 }
   })
@@ -234,7 +174,7 @@ test "a put that never fits needs no memory, and is only full once the limit all
 }
 
 test "nothing ever fits in a limit of 0" {
-  var checked = Checked {}
+  var checked = Checked.new()
   checked.set_limit(0)
   for size in [0, 4096] { expect checked.put(size) fails :never_fits(1) }
   expect checked.put(4097) fails :too_large(4097)
@@ -244,16 +184,16 @@ test "nothing ever fits in a limit of 0" {
 }
 
 test "whether a blob can ever fit depends on the store's longest group" {
-  var checked = Checked { store: Store.new(4) }
+  var checked = Checked.new(Store.new(4))
   checked.set_limit(3)
   expect checked.put(2100) fails :never_fits(4)
   checked.set_limit(4)
-  for _ in 0..7 { checked.put(2100) }
+  checked.put_many(7, 2100)
   expect checked.put(2100) fails :full(4)
 }
 
 test "a put that never fits compacts nothing, and succeeds once the limit is lifted" {
-  var checked = Checked {}
+  var checked = Checked.new()
   checked.add_groups(1100, [1, 1])
   checked.set_limit(7)
   expect checked.store.pages_short(1100) == 0 and checked.store.pages_short(2900) == 1

@@ -1,6 +1,6 @@
 import densestore { BufferTooSmall, Handle, LimitTooLow, PutError, Store, layout_for, page_size }
 import random
-import sim
+import ./checked { Checked, without_memory }
 
 test "blobs of every size come back byte for byte" {
   var store = Store.new(each(1, 4, 8)), rng = random.new(1)
@@ -12,9 +12,10 @@ test "blobs of every size come back byte for byte" {
 }
 
 test "fifteen blobs of just over half a page fit in eight pages" {
-  var store = Store.new()
-  for _ in 0..15 { _ = store.put([u8(1); 2100]) }
-  expect store.pages() == 8 and layout_for(2100).pages == 8 and layout_for(2100, 4).pages == 4
+  var checked = Checked.new()
+  checked.put_many(15, 2100)
+  expect checked.pages() == (8, 0)
+  expect layout_for(2100).pages == 8 and layout_for(2100, 4).pages == 4
 }
 
 test "a blob that's larger than a page is refused, and changes nothing" {
@@ -50,39 +51,29 @@ test "handles can be the keys of a Map" {
 }
 
 test "compaction releases the pages of sparse groups, and keeps every handle" {
-  var store = Store.new(), rng = random.new(1)
-  blobs = List.filled_by(60, _ => rng.bytes(2100))
-  handles = blobs.map(blob => store.put(blob))
-  for i, handle in handles {
-    if i % 4 != 0 { expect store.remove(handle) }
-  }
-
-  expect store.pages() == 32 and store.reclaimable_pages() == 24
-  expect store.compact() == 24 and store.pages() == 8
-  for i in 0..60 by 4 { expect store.get(handles[i]) == blobs[i] }
-  expect store.compact() == 0 and store.pages() == 8
+  var checked = Checked.new()
+  checked.put_and_thin(60, 2100, i => i % 4 == 0)
+  expect checked.pages() == (32, 24)
+  expect checked.store.compact() == 24 and checked.pages() == (8, 0)
+  expect checked.store.compact() == 0 and checked.pages() == (8, 0)
 }
 
 // A kernel makes these two calls when it's short of memory, so they can't ask it for more.
 test "removing blobs needs no memory" {
-  var store = Store.new()
-  handles = List.filled_by(600, _ => store.put([u8(1); 2100]))
-  allocated = sim.bytes_allocated(() => {
-    for handle in handles { _ = store.remove(handle) }
-  })
+  var checked = Checked.new()
+  for handle in checked.put_many(600, 2100) {
+    expect without_memory(() => checked.store.remove(handle))
+  }
 
-  expect allocated == 0 and store.pages() == 0
+  expect checked.store.pages() == 0
 }
 
 test "compaction needs no memory" {
-  var store = Store.new()
-  handles = List.filled_by(600, _ => store.put([u8(1); 2100]))
-  for i, handle in handles {
-    if i % 4 != 0 { expect store.remove(handle) }
-  }
-
-  expect store.pages() == 320
-  expect sim.bytes_allocated(() => { store.compact() }) == 0 and store.pages() == 80
+  var checked = Checked.new()
+  checked.put_and_thin(600, 2100, i => i % 4 == 0)
+  expect checked.pages() == (320, 240)
+  expect without_memory(() => checked.store.compact()) == 240
+  expect checked.pages() == (80, 0)
 }
 
 test "an empty store has nothing to compact" {
