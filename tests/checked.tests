@@ -88,6 +88,14 @@ pub fn sparse_store() -> Checked {
   checked
 }
 
+// Sets a limit of 7, and takes all of it with 100 blobs of 100 bytes. It returns their handles.
+pub fn fill_seven_pages(edit checked: Checked) -> Deque<Handle> {
+  var handles = Deque<Handle>()
+  checked.set_limit(7)
+  for handle in checked.put_many(100, 100) { handles.push_back(handle) }
+  handles
+}
+
 // Returns what the call does, once it has checked that the call took no memory.
 pub fn without_memory<T: Plain>(call: fn() -> T) -> T {
   var answer: T? = none

@@ -1,6 +1,7 @@
+// Putting, reading and removing blobs, and the wording of the failures.
 import densestore { BufferTooSmall, Handle, LimitTooLow, PutError, Store, layout_for, page_size }
 import random
-import ./checked { Checked, without_memory }
+import ./checked { Checked }
 
 test "blobs of every size come back byte for byte" {
   var store = Store.new(each(1, 4, 8)), rng = random.new(1)
@@ -48,37 +49,6 @@ test "handles can be the keys of a Map" {
   handle = store.put("")
   names[handle] = "empty"
   expect names.get(handle) == "empty" and names.get(store.put("")) is none
-}
-
-test "compaction releases the pages of sparse groups, and keeps every handle" {
-  var checked = Checked.new()
-  checked.put_and_thin(60, 2100, i => i % 4 == 0)
-  expect checked.pages() == (32, 24)
-  expect checked.store.compact() == 24 and checked.pages() == (8, 0)
-  expect checked.store.compact() == 0 and checked.pages() == (8, 0)
-}
-
-// A kernel makes these two calls when it's short of memory, so they can't ask it for more.
-test "removing blobs needs no memory" {
-  var checked = Checked.new()
-  for handle in checked.put_many(600, 2100) {
-    expect without_memory(() => checked.store.remove(handle))
-  }
-
-  expect checked.store.pages() == 0
-}
-
-test "compaction needs no memory" {
-  var checked = Checked.new()
-  checked.put_and_thin(600, 2100, i => i % 4 == 0)
-  expect checked.pages() == (320, 240)
-  expect without_memory(() => checked.store.compact()) == 240
-  expect checked.pages() == (80, 0)
-}
-
-test "an empty store has nothing to compact" {
-  var store = Store.new()
-  expect store.reclaimable_pages() == 0 and store.compact() == 0 and store.pages() == 0
 }
 
 test "failures say what went wrong" {

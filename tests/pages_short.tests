@@ -1,0 +1,36 @@
+// Asking first how short a put would be.
+import densestore { Store }
+import random
+import ./checked { Checked }
+
+test "asking first says how short a put would be, and a put that's full compacts nothing" {
+  var checked = Checked.new()
+  checked.add_groups(1100, [1, 1])
+  checked.set_limit(10)
+  expect checked.store.pages_short(1100) == 0 and checked.store.pages_short(2900) == 0
+  expect checked.store.pages_short(2100) == 1
+  expect checked.put(2100) fails :full(1)
+  expect checked.pages() == (6, 3)
+  checked.set_limit(11)
+  checked.put(2100)
+  expect checked.pages() == (11, 0)
+}
+
+test "asking first about a page that grew when it was compressed fails as too large" {
+  var rng = random.new(1)
+  grown = rng.bytes(4097)
+  expect Store.new().pages_short(grown.size) fails :too_large(4097)
+}
+
+test "asking first takes any size, and fails just where a put would" {
+  var store = Store.new()
+  expect store.pages_short(2100) == 0 and store.pages_short(4096) == 0
+  for size in [4097, 1_000_000, Int.max_value()] {
+    expect store.pages_short(size) fails :too_large(reported) and reported == size
+  }
+
+  store.set_page_limit(7)
+  expect store.pages_short(2900) == 0
+  expect store.pages_short(2100) fails :never_fits(8)
+  expect store.pages_short(4097) fails :too_large(4097)
+}
