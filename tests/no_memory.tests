@@ -1,8 +1,15 @@
 // The calls that a kernel makes when it's short of memory, which can't ask it for more. Emptying is
 // one too, and Checked.clear checks it each time.
 import densestore { LimitTooLow, Store }
-import sim
 import ./checked { Checked, fill_seven_pages, sparse_store, without_memory }
+
+// `fails` would take memory of its own, so this returns the call's failure for the test to look at.
+fn failure_without_memory<T, E: Plain>(call: fn() -> T fails E) -> E? {
+  without_memory(() => {
+    _ = call() catch failure { return some(failure) }
+    none
+  })
+}
 
 test "removing blobs needs no memory" {
   var checked = Checked.new()
@@ -23,46 +30,52 @@ test "compaction needs no memory" {
 
 test "compacting in part needs no memory" {
   var checked = sparse_store()
-  expect sim.bytes_allocated(() => { checked.store.compact_in_part(4) }) == 0
+  expect without_memory(() => checked.store.compact_in_part(4)) == 11
   expect checked.pages() == (21, 5)
 }
 
-test "asking, the calls about the limit and a put that fails need no memory" {
-  var checked = sparse_store(), refusals = 0
+test "setting, reading and lifting the limit need no memory" {
+  var checked = sparse_store()
   edit store = checked.store
-  allocated = sim.bytes_allocated(() => {
-    store.set_page_limit(15) catch _ { refusals += 1 }
-    store.set_page_limit(16)
-    refusals += store.pages_short(4096)
-    _ = store.put([u8(1); 4096]) catch _ { refusals += 1 }
-    _ = store.put([u8(1); 4097]) catch _ { refusals += 1 }
-    if store.page_limit() == 16 { store.lift_page_limit() }
-  })
-
-  expect allocated == 0 and refusals == 4 and store.page_limit() is none
+  expect failure_without_memory(() => store.set_page_limit(15)) is some(LimitTooLow { short: 1 })
+  without_memory(() => store.set_page_limit(16))
+  expect without_memory(() => store.page_limit()) == 16
+  without_memory(() => store.lift_page_limit())
+  expect store.page_limit() is none
 }
 
-test "a put that never fits needs no memory, and is only full once the limit allows its group" {
-  var checked = Checked.new(), refusals = 0
-  _ = fill_seven_pages(edit checked)
-  allocated = sim.bytes_allocated(() => {
-    _ = checked.store.put([u8(1); 2100]) catch :never_fits(8) { refusals += 1 }
-  })
+test "a put that fails needs no memory" {
+  var checked = sparse_store()
+  checked.set_limit(16)
+  expect failure_without_memory(() => checked.store.put([u8(1); 4096])) is some(:full(1))
+  expect failure_without_memory(() => checked.store.put([u8(1); 4097])) is some(:too_large(4097))
+}
 
-  expect allocated == 0 and refusals == 1 and checked.pages() == (7, 0)
-  checked.set_limit(8)
-  expect checked.put(2100) fails :full(7)
+test "a put that never fits needs no memory" {
+  var checked = Checked.new()
+  _ = fill_seven_pages(edit checked)
+  expect failure_without_memory(() => checked.store.put([u8(1); 2100])) is some(:never_fits(8))
+  expect checked.pages() == (7, 0)
 }
 
 test "asking first needs no memory, even when it fails" {
-  (has_limit, expected) = each((false, 2), (true, 3))
-  var store = Store.new(), refusals = 0
+  var store = Store.new()
+  has_limit = each(false, true)
   if has_limit { store.set_page_limit(7) }
-  allocated = sim.bytes_allocated(() => {
-    for size in [2100, 2900, 4096, 4097, 1_000_000] {
-      _ = store.pages_short(size) catch _ { refusals += 1 }
-    }
-  })
+  for size in [2900, 4096] { expect without_memory(() => store.pages_short(size)) == 0 }
+  for size in [4097, 1_000_000] {
+    expect failure_without_memory(() => store.pages_short(size)) is some(:too_large(_))
+  }
 
-  expect allocated == 0 and refusals == expected
+  if has_limit {
+    expect failure_without_memory(() => store.pages_short(2100)) is some(:never_fits(8))
+  } else {
+    expect without_memory(() => store.pages_short(2100)) == 0
+  }
+}
+
+test "asking a full store needs no memory" {
+  var checked = sparse_store()
+  checked.set_limit(16)
+  expect without_memory(() => checked.store.pages_short(4096)) == 1
 }

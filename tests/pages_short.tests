@@ -1,6 +1,5 @@
 // Asking first how short a put would be.
 import densestore { Store }
-import random
 import ./checked { Checked }
 
 test "asking first says how short a put would be, and a put that's full compacts nothing" {
@@ -16,12 +15,7 @@ test "asking first says how short a put would be, and a put that's full compacts
   expect checked.pages() == (11, 0)
 }
 
-test "asking first about a page that grew when it was compressed fails as too large" {
-  var rng = random.new(1)
-  grown = rng.bytes(4097)
-  expect Store.new().pages_short(grown.size) fails :too_large(4097)
-}
-
+// A page can grow when it's compressed, so a caller may well ask about more than 4,096 bytes.
 test "asking first takes any size, and fails just where a put would" {
   var store = Store.new()
   expect store.pages_short(2100) == 0 and store.pages_short(4096) == 0
