@@ -1,7 +1,7 @@
 // Emptying the store.
 import densestore { Handle, Store }
 import sim
-import ./checked { Checked }
+import ./checked { Checked, fill_seven_pages }
 
 test "emptying returns the pages that the store held, and then 0" {
   var checked = Checked.new()
@@ -32,6 +32,16 @@ test "an emptied store keeps its limit, and becomes full as it did before" {
   expect checked.store.page_limit() == 8 and checked.store.pages_short(4096) == 0
   checked.put_many(15, 2100)
   expect checked.put(2100) fails :full(8)
+}
+
+test "a blob that never fits still doesn't once the store is emptied" {
+  var checked = Checked.new()
+  _ = fill_seven_pages(edit checked)
+  expect checked.clear() == 7
+  expect checked.store.pages_short(2100) fails :never_fits(8)
+  expect checked.put(2100) fails :never_fits(8)
+  checked.put(2900)
+  expect checked.put(1100) fails :full(1)
 }
 
 test "an emptied store keeps its longest group length" {

@@ -15,6 +15,18 @@ test "asking first says how short a put would be, and a put that's full compacts
   expect checked.pages() == (11, 0)
 }
 
+test "asking first counts on a compaction, but leaves it to the put" {
+  var checked = Checked.new()
+  checked.add_groups(1100, [1, 1])
+  checked.set_limit(8)
+  expect checked.store.pages_short(2900) == 0 and checked.pages() == (6, 3)
+  checked.put(2900)
+  expect checked.pages() == (8, 0)
+
+  for _ in 0..2 { checked.store.lift_page_limit() }
+  expect checked.store.page_limit() is none and checked.pages() == (8, 0)
+}
+
 // A page can grow when it's compressed, so a caller may well ask about more than 4,096 bytes.
 test "asking first takes any size, and fails just where a put would" {
   var store = Store.new()

@@ -44,6 +44,23 @@ test "read_into writes the blob and nothing else" {
   expect store.read_into(handle, edit buffer[2..]) == 4 and buffer == "tetern".bytes
 }
 
+test "an empty blob takes a page, and can be read into an empty buffer" {
+  var store = Store.new(), buffer = List<u8>()
+  handle = store.put("")
+  expect store.blob_count == 1 and store.stored_bytes == 0 and store.pages() == 1
+  expect store.read_into(handle, edit buffer) == 0
+}
+
+test "a buffer is only too small while the blob is there" {
+  var store = Store.new(), buffer = [u8(0); 2099]
+  _ = store.put("")
+  handle = store.put([u8(1); 2100])
+  expect store.read_into(handle, edit buffer) fails BufferTooSmall { needed: 2100 }
+  expect buffer == [0; 2099]
+  expect store.remove(handle)
+  expect store.read_into(handle, edit buffer) is none and buffer == [0; 2099]
+}
+
 test "handles can be the keys of a Map" {
   var store = Store.new(), names = Map<Handle, Text>()
   handle = store.put("")
