@@ -1,5 +1,5 @@
 // Runs a store beside a plain Map of blobs, and checks its pages against what the blobs need.
-import densestore { Handle, LimitTooLow, Store, group_number }
+import densestore { Handle, LimitTooLow, PutError, Store, group_number }
 import random
 
 // A group's length in pages and its number of slots.
@@ -56,54 +56,71 @@ unique type Pair {
 fn Pair.new(max_pages: Int) -> Pair { Pair { store: Store.new(max_pages), max_pages } }
 
 fn Pair.put(edit self, blob: [u8]) {
-  if blob.size > 4096 {
-    expect @store.pages_short(blob.size) fails :too_large(asked) and asked == blob.size
-    expect @store.put(blob) fails :too_large(reported) and reported == blob.size
-    @check_pages()
-    return
+  if @refusal(blob.size) is some(refusal) {
+    @check_refused(blob, refusal)
+  } else {
+    @check_stored(blob)
   }
 
-  (pages, slots) = shape_for(blob.size, @max_pages)
-  if @limit is some(limit) and pages > limit {
-    expect @store.pages_short(blob.size) fails :never_fits(asked) and asked == pages
-    expect @store.put(blob) fails :never_fits(reported) and reported == pages
-    @check_pages()
-    return
+  @check_pages()
+}
+
+// Predicts why a put of this size fails, or returns none if it succeeds.
+fn Pair.refusal(self, size: Size) -> PutError? {
+  if size > 4096 { return :too_large(size) }
+  limit = try @limit
+  (pages, slots) = shape_for(size, @max_pages)
+  if pages > limit { return :never_fits(pages) }
+  short = @fewest_pages() + pages - limit
+  if @needs_group((pages, slots)) and short > 0 { :full(short) } else { none }
+}
+
+// A group is added only when the others are full.
+fn Pair.needs_group(self, shape: Shape) -> Bool {
+  tally = @tallies.get(shape) else Tally {}
+  tally.blobs == tally.groups * shape.1
+}
+
+fn Pair.check_refused(edit self, blob: [u8], refusal: PutError) {
+  if refusal is :full(short) {
+    expect @store.pages_short(blob.size) == short
+  } else {
+    expect @store.pages_short(blob.size) fails warning and warning == refusal
   }
 
-  // A group is added only when the others are full.
-  before = @tallies.get((pages, slots)) else Tally {}
-  needs_group = before.blobs == before.groups * slots
+  expect @store.put(blob) fails reported and reported == refusal
+}
 
-  var excess = 0, short = 0
-  if needs_group and @limit is some(limit) {
-    excess = @pages() + pages - limit
-    short = max(@fewest_pages() + pages - limit, 0)
-  }
-
-  expect @store.pages_short(blob.size) == short
-  if short > 0 {
-    expect @store.put(blob) fails :full(reported) and reported == short
-    @check_pages()
-    return
+// If the blob's new group goes over the limit, the store has to compact in part by the excess.
+fn Pair.check_stored(edit self, blob: [u8]) {
+  shape = shape_for(blob.size, @max_pages)
+  excess = if @needs_group(shape) and @limit is some(limit) {
+    @pages() + shape.0 - limit
+  } else {
+    0
   }
 
   var groups = if excess > 0 { @groups() } else { Groups() }
-  handle = @store.put(blob)
+
+  expect @store.pages_short(blob.size) == 0
+  @record(@store.put(blob), blob, shape)
+  if excess > 0 {
+    _ = release_groups(edit groups, excess)
+    groups.get_or_insert(shape, []).push(1)
+    @check_groups(groups)
+  }
+}
+
+// Adds a new blob to the model, with a new group if it needs one.
+fn Pair.record(edit self, handle: Handle, blob: [u8], shape: Shape) {
   expect not @handles.has(handle)
   @handles.push(handle)
   @blobs[handle] = blob.list()
 
-  edit tally = @tallies.get_or_insert((pages, slots), Tally {})
+  needs_group = @needs_group(shape)
+  edit tally = @tallies.get_or_insert(shape, Tally {})
   if needs_group { tally.groups += 1 }
   tally.blobs += 1
-  if excess > 0 {
-    _ = release_groups(edit groups, excess)
-    groups.get_or_insert((pages, slots), []).push(1)
-    @check_groups(groups)
-  }
-
-  @check_pages()
 }
 
 fn Pair.set_limit(edit self, limit: Int) {
