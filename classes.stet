@@ -58,20 +58,20 @@ pub spec fn SizeClasses.class_of(self, size: Int) -> Int { @by_steps.get(steps_i
 
 spec fn steps_in(size: Int) -> Int { (size + size_step - 1) / size_step }
 
-spec fn layout_at(steps: Int, max_pages: GroupLength) -> Layout {
+spec fn layout_at(steps: Int, max_group_pages: GroupLength) -> Layout {
   opaque
 
-  layout_for((steps * size_step).clamp(0, page_size), max_pages)
+  layout_for((steps * size_step).clamp(0, page_size), max_group_pages)
 }
 
-proof fn rounding_keeps_layout(size: BlobSize, max_pages: GroupLength) {
-  claim layout_at(steps_in(size), max_pages) == layout_for(size, max_pages)
+proof fn rounding_keeps_layout(size: BlobSize, max_group_pages: GroupLength) {
+  claim layout_at(steps_in(size), max_group_pages) == layout_for(size, max_group_pages)
 }
 
 // A class goes on for as long as the sizes fit its slots.
-proof fn next_step(steps: Int, max_pages: GroupLength) {
-  spec this = layout_at(steps, max_pages)
-  spec before = layout_at(steps - 1, max_pages)
+proof fn next_step(steps: Int, max_group_pages: GroupLength) {
+  spec this = layout_at(steps, max_group_pages)
+  spec before = layout_at(steps - 1, max_group_pages)
 
   require 0 <= steps <= most_classes
 
@@ -79,6 +79,6 @@ proof fn next_step(steps: Int, max_pages: GroupLength) {
   claim if steps_in(before.slot_size) >= steps { this == before }
 
   if steps > 0 and steps_in(before.slot_size) >= steps {
-    layout.layout_is_shared((steps - 1) * size_step, steps * size_step, max_pages)
+    layout.layout_is_shared((steps - 1) * size_step, steps * size_step, max_group_pages)
   }
 }

@@ -1,10 +1,10 @@
 // Empties the sparsest groups into the fullest, and tells the handles where their blobs have gone.
 
 import ./handles { HandleTable }
-import ./layout { longest_group }
+import ./layout { group_pages_ceiling }
 import ./pool {
   Place, Pool, full_classes_stay_full, one_spare_group_fewer, prefixes_keep_the_fullest,
-  spare_pages_are_never_negative,
+  reclaimable_is_never_negative,
 }
 import ./ranking { GroupId }
 
@@ -14,14 +14,14 @@ pub fn compact(edit pool: Pool, edit handles: HandleTable) -> Size {
 
   proved require handles.matches(pool) and pool.has_no_empty_group()
   claim keeps_blobs(pool, handles, was, old handles)
-  claim result == was.pages - pool.pages and result == was.spare_pages(was.rankings.size)
+  claim result == was.pages - pool.pages and result == was.reclaimable()
   claim pool.is_compact() and pool.kept_the_fullest(was)
-  claim pool.spare_pages(pool.rankings.size) == 0 and pool.has_no_new_room(was)
+  claim pool.reclaimable() == 0 and pool.has_no_new_room(was)
 
   var released: Size = 0
   for class in 0..pool.rankings.size {
     invariant keeps_blobs(pool, handles, was, old handles)
-    invariant released == was.pages - pool.pages and released == was.spare_pages(class)
+    invariant released == was.pages - pool.pages and released == was.reclaimable_before(class)
     invariant every other, ranking in pool.rankings {
       if other < class {
         ranking.surplus() == 0
@@ -36,7 +36,7 @@ pub fn compact(edit pool: Pool, edit handles: HandleTable) -> Size {
   }
 
   prove every class, layout in pool.classes.layouts {
-    pool.rankings[class].surplus() == 0 and pool.spare_groups(layout) == 0
+    pool.rankings[class].surplus() == 0 and pool.surplus(layout) == 0
   }
 
   proof full_classes_stay_full(was, pool)
@@ -47,12 +47,12 @@ pub fn compact(edit pool: Pool, edit handles: HandleTable) -> Size {
 // or there's no group to spare. It returns how many pages it released.
 pub fn compact_in_part(edit pool: Pool, edit handles: HandleTable, wanted: Int) -> Size {
   spec was = old pool
-  spec spare = was.spare_pages(was.rankings.size)
+  spec spare = was.reclaimable()
 
   proved require handles.matches(pool) and pool.has_no_empty_group()
   claim keeps_blobs(pool, handles, was, old handles) and pool.kept_the_fullest(was)
-  claim result == was.pages - pool.pages and result == spare - pool.spare_pages(pool.rankings.size)
-  claim min(wanted, spare) <= result <= spare and result < max(wanted + longest_group, 1)
+  claim result == was.pages - pool.pages and result == spare - pool.reclaimable()
+  claim min(wanted, spare) <= result <= spare and result < max(wanted + group_pages_ceiling, 1)
   claim if wanted <= 0 { identical(pool, was) and identical(handles, old handles) }
   claim pool.has_no_new_room(was)
 
@@ -66,10 +66,10 @@ pub fn compact_in_part(edit pool: Pool, edit handles: HandleTable, wanted: Int) 
   var released: Size = 0
   while released < wanted {
     invariant keeps_blobs(pool, handles, was, old handles)
-    invariant released == was.pages - pool.pages and released < max(wanted + longest_group, 1)
+    invariant released == was.pages - pool.pages and released < max(wanted + group_pages_ceiling, 1)
 
     // Only spare groups go.
-    invariant released == spare - pool.spare_pages(pool.rankings.size)
+    invariant released == spare - pool.reclaimable()
 
     // They go from the sparse end of each ranking, which is why the fullest are kept.
     invariant every class, ranking in pool.rankings {
@@ -87,7 +87,7 @@ pub fn compact_in_part(edit pool: Pool, edit handles: HandleTable, wanted: Int) 
     proof one_spare_group_fewer(before, pool, class)
   }
 
-  proof spare_pages_are_never_negative(pool)
+  proof reclaimable_is_never_negative(pool)
   proof full_classes_stay_full(was, pool)
   proof prefixes_keep_the_fullest(was, pool)
   released

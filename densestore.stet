@@ -102,16 +102,20 @@ BufferTooSmall is Shown {
 }
 
 // Returns the shape of the groups that a store keeps blobs of this size in.
-pub fn layout_for(size: BlobSize, max_group_pages: GroupLength = layout.longest_group) -> Layout {
+pub fn layout_for(
+  size: BlobSize,
+  max_group_pages: GroupLength = layout.group_pages_ceiling,
+) -> Layout {
   claim result == layout.layout_for(size, max_group_pages)
   claim never allocates
 
   layout.layout_for(size, max_group_pages)
 }
 
-// Makes an empty store. Longer groups pack a large store more tightly, but each size in use keeps
-// at least one whole group, so a store of a few megabytes is smaller with shorter ones.
-pub fn Store.new(max_group_pages: GroupLength = layout.longest_group) -> Store {
+// Makes an empty store with no limit, whose groups have at most `max_group_pages` pages. Longer
+// groups pack more tightly, but each size in use needs a whole one, so a store that will have a
+// small limit holds more with shorter ones. README.md says which to choose for each limit.
+pub fn Store.new(max_group_pages: GroupLength = layout.group_pages_ceiling) -> Store {
   claim result.pages() == 0 and result.blob_count == 0 and result.stored_bytes == 0
   claim result.page_limit() is none and result.handles.epoch == 0
   claim result.max_group_pages() == max_group_pages and result.handles.capacity == (1 << 32) - 1
@@ -127,7 +131,7 @@ pub fn Store.pages(self) -> Size {
   // No page is leaked: an empty store holds none, and there's never more than a group for each
   // blob.
   claim (result == 0) == (@blob_count == 0)
-  claim result <= @blob_count * layout.longest_group
+  claim result <= @blob_count * layout.group_pages_ceiling
   claim never allocates
 
   proof pool.pages_need_blobs(@pool)
@@ -158,7 +162,7 @@ pub fn Store.set_page_limit(edit self, limit: PageCount) fails LimitTooLow {
 
   // It only compacts in part, and only by the excess.
   claim if was.pages() <= limit { @pages() == was.pages() and identical(@handles, was.handles) }
-  claim if was.pages() > limit { @pages() > limit - layout.longest_group }
+  claim if was.pages() > limit { @pages() > limit - layout.group_pages_ceiling }
   claim before Store.compact_in_part(_, wanted) { wanted == was.pages() - limit }
   claim Store.compact_in_part.calls.size <= 1 and Store.compact never called
   claim never uses group.Group.new
@@ -197,7 +201,7 @@ pub fn Store.pages_short(self, size: ByteCount) -> Size fails PutError {
   claim never allocates
 
   if size > page_size { fail :too_large(size) }
-  proof pool.spare_pages_are_never_negative(@pool)
+  proof pool.reclaimable_is_never_negative(@pool)
   excess = @excess_for(size)
   if excess == 0 { 0 } else { @shortfall(excess) }
 }
@@ -246,7 +250,7 @@ pub fn Store.put(edit self, blob: [u8]) -> Handle fails PutError {
       and if excess == 0 {
         released == 0 and @handles.differs_only_in(result.owner(), was.handles)
       } else {
-        excess <= released < excess + layout.longest_group
+        excess <= released < excess + layout.group_pages_ceiling
       }
   }
 
@@ -284,7 +288,7 @@ pub fn Store.put(edit self, blob: [u8]) -> Handle fails PutError {
   claim if fails { identical(self, was) }
 
   proof pool.pages_need_blobs(@pool)
-  proof pool.spare_pages_are_never_negative(@pool)
+  proof pool.reclaimable_is_never_negative(@pool)
   owner = @make_room(blob.size)
   prove @handles.matches(@pool) and @handles.live(owner) is none
   place = @pool.store(blob, owner)
@@ -428,7 +432,7 @@ pub fn Store.compact_in_part(edit self, wanted: PageCount) -> ignorable Size {
 
   claim result == was.pages() - @pages()
   claim result == was.reclaimable_pages() - @reclaimable_pages()
-  claim min(wanted, was.reclaimable_pages()) <= result < wanted + layout.longest_group
+  claim min(wanted, was.reclaimable_pages()) <= result < wanted + layout.group_pages_ceiling
   claim if wanted == 0 { identical(self, was) }
   claim every handle: Handle { @blob(handle) == was.blob(handle) }
   claim @pool.kept_the_fullest(was.pool) and @only_moved_released_groups(was)
@@ -487,7 +491,7 @@ spec fn Store.has_no_new_room(self, was: Store) -> Bool {
 }
 
 // The pages that a whole compaction would leave.
-spec fn Store.fewest_pages(self) -> Int { @pool.pages - @pool.spare_pages(@pool.rankings.size) }
+spec fn Store.fewest_pages(self) -> Int { @pool.pages - @pool.reclaimable() }
 
 // Whether this size's group has more pages than the limit.
 pub spec fn Store.never_fits(self, size: BlobSize) -> Bool {

@@ -1,6 +1,6 @@
 // A few scattered pages that are treated as one run of bytes, and cut into equal slots.
 
-import ./layout { Layout, longest_group, page_size }
+import ./layout { Layout, group_pages_ceiling, page_size }
 
 // Each page is an allocation of its own, so nothing depends on two pages being adjacent.
 type Page = Box<[u8; page_size]>
@@ -11,7 +11,7 @@ type Slot = taken(u32) | free(u16)
 
 pub type Group {
   // These are inline, and not in a List, to save a cache miss on each read.
-  pages: [Page?; longest_group],
+  pages: [Page?; group_pages_ceiling],
   slots: List<Slot>,
   pub readonly slot_size: u16,
   pub readonly used: u16,
@@ -21,7 +21,7 @@ pub type Group {
 }
   // The group really has its layout.
   claim @slot_size == @layout.slot_size and @slots.size == @layout.slots
-  claim every i in 0..longest_group { (@pages[i] is not none) == (i < @layout.pages) }
+  claim every i in 0..group_pages_ceiling { (@pages[i] is not none) == (i < @layout.pages) }
 
   // The links go through as many free slots as there are, and through none twice.
   claim @used == @slots.count(slot => slot is :taken(_))
@@ -37,7 +37,7 @@ pub fn Group.new(layout: Layout) -> Group {
   claim result.layout == layout and result.used == 0
   claim every slot: u16 { result.content(slot) is none }
 
-  var pages: [Page?; longest_group] = [none; longest_group]
+  var pages: [Page?; group_pages_ceiling] = [none; group_pages_ceiling]
   for i in 0..layout.pages { pages[i] = Box.of([u8(0); page_size]) }
   slots = List.filled_by(layout.slots, i => Slot.free(u16(i + 1)))
   Group {
@@ -209,7 +209,7 @@ spec fn Group.slot_start(self, slot: Int) -> Int { slot * @slot_size }
 
 spec fn Group.byte_at(self, at: Int) -> u8? { byte_in(@pages, at) }
 
-spec fn bytes_in(pages: [Page?; longest_group], start: Int, size: u16) -> [u8] {
+spec fn bytes_in(pages: [Page?; group_pages_ceiling], start: Int, size: u16) -> [u8] {
   opaque
 
   claim result.size == size
@@ -218,8 +218,8 @@ spec fn bytes_in(pages: [Page?; longest_group], start: Int, size: u16) -> [u8] {
   range_list(0, size).map(i => byte_in(pages, start + i) else 0)
 }
 
-spec fn byte_in(pages: [Page?; longest_group], at: Int) -> u8? {
-  if not 0 <= at < longest_group * page_size { return none }
+spec fn byte_in(pages: [Page?; group_pages_ceiling], at: Int) -> u8? {
+  if not 0 <= at < group_pages_ceiling * page_size { return none }
   page = try pages[at / page_size]
   page.value[at % page_size]
 }

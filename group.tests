@@ -10,8 +10,8 @@ test "a blob that crosses a boundary is split between two pages" {
 
 test "every slot of every layout keeps its own bytes" {
   var rng = random.new(1), layouts = Set<Layout>()
-  for max_pages in 1..=8 {
-    for size in 16..=4096 by 16 { layouts.add(layout_for(size, max_pages)) }
+  for max_group_pages in 1..=8 {
+    for size in 16..=4096 by 16 { layouts.add(layout_for(size, max_group_pages)) }
   }
 
   for layout in layouts {

@@ -1,17 +1,19 @@
 // Decides how many pages a group has, and how it's cut into slots, for each size of blob.
 
 pub const page_size = 4096
-pub const longest_group = 8
+
+// No group has more pages than this. Each store has a max_group_pages of its own, up to this.
+pub const group_pages_ceiling = 8
 
 // Slots are multiples of this. A finer step would fit blobs more tightly, but each extra slot size
 // keeps a partly filled group of its own, and those cost more than the tighter fit saves.
 pub const size_step = 16
 
-pub const most_slots = longest_group * page_size / size_step
+pub const most_slots = group_pages_ceiling * page_size / size_step
 
 pub type BlobSize = Int where 0 <= it <= page_size
 pub type SlotSize = Int where size_step <= it <= page_size
-pub type GroupLength = Int where 1 <= it <= longest_group
+pub type GroupLength = Int where 1 <= it <= group_pages_ceiling
 pub type PageCount = Int where it >= 0
 pub type SlotCount = Int where 1 <= it <= most_slots
 
@@ -20,14 +22,17 @@ pub data Layout { pages: GroupLength, slots: SlotCount, slot_size: SlotSize }
   where slots * slot_size <= pages * page_size
 
 // Returns the layout of the groups that hold blobs of this size.
-pub fn layout_for(blob_size: BlobSize, max_pages: GroupLength = longest_group) -> Layout {
-  claim result.slot_size >= blob_size and result.pages <= max_pages
-  claim wastes_least(result.pages, rounded(blob_size), max_pages)
+pub fn layout_for(
+  blob_size: BlobSize,
+  max_group_pages: GroupLength = group_pages_ceiling,
+) -> Layout {
+  claim result.slot_size >= blob_size and result.pages <= max_group_pages
+  claim wastes_least(result.pages, rounded(blob_size), max_group_pages)
   claim result.slots == result.pages * page_size / rounded(blob_size)
   claim result.slot_size == result.pages * page_size / result.slots / size_step * size_step
 
   size = max(blob_size.round_up(size_step), size_step)
-  pages = best_length(size, max_pages)
+  pages = best_length(size, max_group_pages)
   slots = pages * page_size / size
 
   // Stretching the slots over the unused tail costs nothing. It gives neighboring sizes the same
@@ -37,11 +42,11 @@ pub fn layout_for(blob_size: BlobSize, max_pages: GroupLength = longest_group) -
 
 // Returns the group length that wastes the smallest fraction of its bytes, or the shortest of
 // several that do.
-fn best_length(slot_size: SlotSize, max_pages: GroupLength) -> GroupLength {
-  claim result <= max_pages and wastes_least(result, slot_size, max_pages)
+fn best_length(slot_size: SlotSize, max_group_pages: GroupLength) -> GroupLength {
+  claim result <= max_group_pages and wastes_least(result, slot_size, max_group_pages)
 
   var best: GroupLength = 1
-  for pages in 2..max_pages + 1 {
+  for pages in 2..max_group_pages + 1 {
     invariant best < pages and wastes_least(best, slot_size, pages - 1)
 
     prove every other in 1..pages {
@@ -71,9 +76,9 @@ spec fn saving(pages: Int, other: Int, slot_size: Int) -> Int {
 }
 
 // Whether no permitted length wastes a smaller fraction than `pages` does, and no shorter one ties.
-spec fn wastes_least(pages: Int, slot_size: Int, max_pages: Int) -> Bool {
+spec fn wastes_least(pages: Int, slot_size: Int, max_group_pages: Int) -> Bool {
   slot_size > 0
-    and (every other in 1..=max_pages { saving(pages, other, slot_size) >= 0 })
+    and (every other in 1..=max_group_pages { saving(pages, other, slot_size) >= 0 })
     and every other in 1..pages { saving(pages, other, slot_size) > 0 }
 }
 
@@ -85,26 +90,31 @@ proof fn savings_add_up(a: GroupLength, b: GroupLength, c: GroupLength, size: Sl
 
 // A larger blob that still fits a size's slots gets the same layout. So stretching the slots never
 // makes another length the better one, and a group's slot size is enough to tell its layout.
-pub proof fn layout_is_shared(size: BlobSize, larger: BlobSize, max_pages: GroupLength) {
-  require size <= larger <= layout_for(size, max_pages).slot_size
+pub proof fn layout_is_shared(size: BlobSize, larger: BlobSize, max_group_pages: GroupLength) {
+  require size <= larger <= layout_for(size, max_group_pages).slot_size
 
-  claim layout_for(larger, max_pages) == layout_for(size, max_pages)
+  claim layout_for(larger, max_group_pages) == layout_for(size, max_group_pages)
 
-  a = layout_for(size, max_pages)
-  b = layout_for(larger, max_pages)
+  a = layout_for(size, max_group_pages)
+  b = layout_for(larger, max_group_pages)
   prove rounded(size) <= rounded(larger) <= a.slot_size
   prove a.pages * page_size / rounded(larger) == a.slots
   prove b.pages * page_size / rounded(size) >= b.slots
-  has_most_slots(a.pages, b.pages, rounded(size), max_pages)
-  has_most_slots(b.pages, a.pages, rounded(larger), max_pages)
+  has_most_slots(a.pages, b.pages, rounded(size), max_group_pages)
+  has_most_slots(b.pages, a.pages, rounded(larger), max_group_pages)
   prove a.pages == b.pages
 }
 
 // The length that wastes least is the one with the most slots to a page.
-proof fn has_most_slots(best: GroupLength, other: GroupLength, size: SlotSize, max_pages: Int) {
+proof fn has_most_slots(
+  best: GroupLength,
+  other: GroupLength,
+  size: SlotSize,
+  max_group_pages: Int,
+) {
   spec lead = (best * page_size / size) * other - (other * page_size / size) * best
 
-  require other <= max_pages, wastes_least(best, size, max_pages)
+  require other <= max_group_pages, wastes_least(best, size, max_group_pages)
 
   claim lead >= 0 and (lead > 0 or best <= other)
 

@@ -12,21 +12,21 @@ test layout_for {
 }
 
 // This follows the spec's words, and shares nothing with the code.
-fn plain_best_length(slot_size: Int, max_pages: Int) -> Int? {
-  lengths = List.filled_by(max_pages, i => i + 1)
+fn plain_best_length(slot_size: Int, max_group_pages: Int) -> Int? {
+  lengths = List.filled_by(max_group_pages, i => i + 1)
   lengths.min_by(pages => (F64(pages * 4096 % slot_size) / F64(pages * 4096), pages))
 }
 
 test "every size gets the shortest of the lengths that waste least" {
-  for max_pages in 1..=8 {
+  for max_group_pages in 1..=8 {
     for size in 0..=4096 {
-      layout = layout_for(size, max_pages)
+      layout = layout_for(size, max_group_pages)
       rounded = max(16, (size + 15) / 16 * 16)
       expect layout.slot_size >= size
       expect layout.slots == layout.pages * 4096 / rounded
-      expect plain_best_length(rounded, max_pages) == layout.pages
-      expect plain_best_length(layout.slot_size, max_pages) == layout.pages
-      expect layout_for(layout.slot_size, max_pages) == layout
+      expect plain_best_length(rounded, max_group_pages) == layout.pages
+      expect plain_best_length(layout.slot_size, max_group_pages) == layout.pages
+      expect layout_for(layout.slot_size, max_group_pages) == layout
     }
   }
 }

@@ -3,7 +3,7 @@
 import ./classes { SizeClasses }
 import ./group { Content, Group }
 import ./layout {
-  BlobSize, GroupLength, Layout, PageCount, layout_for, longest_group, most_slots, page_size,
+  BlobSize, GroupLength, Layout, PageCount, group_pages_ceiling, layout_for, most_slots, page_size,
 }
 import ./ranking { GroupId, Positions, Ranking }
 
@@ -159,7 +159,7 @@ pub fn Pool.free(edit self, place: Place) {
 // released. It works in place, since Pool.new would need memory.
 pub fn Pool.clear(edit self) -> Size {
   claim result == old @pages
-  claim @pages == 0 and @blob_count() == 0 and @spare_pages(@rankings.size) == 0
+  claim @pages == 0 and @blob_count() == 0 and @reclaimable() == 0
   claim every id: GroupId { @group_at(id) is none }
   claim @limit == old @limit and identical(@classes, old @classes)
 
@@ -173,11 +173,11 @@ pub fn Pool.clear(edit self) -> Size {
 
 // Returns how many pages a compaction would release now.
 pub fn Pool.reclaimable_pages(self) -> Size {
-  claim result == @spare_pages(@rankings.size)
+  claim result == @reclaimable()
 
   var pages: Size = 0
   for class, ranking in @rankings {
-    invariant pages == @spare_pages(class) and pages <= class * (1 << 35)
+    invariant pages == @reclaimable_before(class) and pages <= class * (1 << 35)
 
     pages += ranking.spare_groups() * @classes.layouts[class].pages
   }
@@ -194,7 +194,7 @@ pub fn Pool.cheapest_class(self) -> Size? {
       and @rankings[class].order.last() is some(id)
       and @is_cheapest(id)
   } else {
-    @spare_pages(@rankings.size) == 0
+    @reclaimable() == 0
   }
 
   var cheapest: Size? = none
@@ -204,7 +204,8 @@ pub fn Pool.cheapest_class(self) -> Size? {
         @rankings[other].surplus() == 0 or not @sparsest_cost(other).is_below(@sparsest_cost(best))
       }
     } else {
-      @spare_pages(class) == 0 and every other in 0..class { @rankings[other].surplus() == 0 }
+      @reclaimable_before(class) == 0
+        and every other in 0..class { @rankings[other].surplus() == 0 }
     }
 
     if ranking.spare_groups() == 0 { continue }
@@ -402,14 +403,17 @@ pub spec fn Pool.none_with_room_is_fuller(self, chosen: GroupId, layout: Layout)
 }
 
 // How many groups of this layout there are, beyond the fewest that their blobs fit in.
-pub spec fn Pool.spare_groups(self, layout: Layout) -> Int {
+pub spec fn Pool.surplus(self, layout: Layout) -> Int {
   groups_with(@groups, layout) - blobs_with(@groups, layout).ceil_div(layout.slots)
 }
 
-// The pages of the spare groups, in the first so many classes.
-pub spec fn Pool.spare_pages(self, classes: Int) -> Int {
-  @classes.layouts[..classes.clamp(0, @classes.layouts.size)].sum(
-    layout => @spare_groups(layout) * layout.pages
+// The pages of all the surplus groups, which a whole compaction would release.
+pub spec fn Pool.reclaimable(self) -> Int { @reclaimable_before(@rankings.size) }
+
+// The same for just the classes before this one, for loops that go through them in order.
+pub spec fn Pool.reclaimable_before(self, class: Int) -> Int {
+  @classes.layouts[..class.clamp(0, @classes.layouts.size)].sum(
+    layout => @surplus(layout) * layout.pages
   )
 }
 
@@ -434,8 +438,8 @@ spec fn Pool.sparsest_cost(self, class: Int) -> Cost {
 
 // Whether this group's layout can spare one, and no group of such a layout costs less to empty.
 pub spec fn Pool.is_cheapest(self, id: GroupId) -> Bool {
-  @group_at(id) is some(chosen) and @spare_groups(chosen.layout) > 0 and every other: GroupId {
-    if @group_at(other) is some(group) and @spare_groups(group.layout) > 0 {
+  @group_at(id) is some(chosen) and @surplus(chosen.layout) > 0 and every other: GroupId {
+    if @group_at(other) is some(group) and @surplus(group.layout) > 0 {
       not Cost { blobs: group.used, layout: group.layout }.is_below(Cost {
         blobs: chosen.used,
         layout: chosen.layout,
@@ -446,7 +450,7 @@ pub spec fn Pool.is_cheapest(self, id: GroupId) -> Bool {
 
 pub spec fn Pool.is_compact(self) -> Bool {
   every id: GroupId {
-    if @group_at(id) is some(group) { @spare_groups(group.layout) == 0 }
+    if @group_at(id) is some(group) { @surplus(group.layout) == 0 }
   }
 }
 
@@ -486,15 +490,15 @@ spec fn blobs_with(groups: [Cell], layout: Layout) -> Int {
 pub proof fn pages_need_blobs(pool: Pool) {
   require pool.has_no_empty_group()
 
-  claim pool.pages <= pool.blob_count() * longest_group
+  claim pool.pages <= pool.blob_count() * group_pages_ceiling
   claim pool.blob_count() <= pool.pages * most_slots
 }
 
-pub proof fn spare_pages_are_never_negative(pool: Pool) {
-  claim pool.spare_pages(pool.rankings.size) >= 0
+pub proof fn reclaimable_is_never_negative(pool: Pool) {
+  claim pool.reclaimable() >= 0
 
   prove every class, layout in pool.classes.layouts {
-    pool.spare_groups(layout) == pool.rankings[class].surplus() and pool.spare_groups(layout) >= 0
+    pool.surplus(layout) == pool.rankings[class].surplus() and pool.surplus(layout) >= 0
   }
 }
 
@@ -505,19 +509,18 @@ pub proof fn one_spare_group_fewer(before: Pool, after: Pool, class: Size) {
   require class < before.rankings.size and after.only_changed_class(class, before)
   require after.rankings[class].surplus() == before.rankings[class].surplus() - 1
 
-  claim after.spare_pages(after.rankings.size)
-    == before.spare_pages(before.rankings.size) - layouts[class].pages
+  claim after.reclaimable() == before.reclaimable() - layouts[class].pages
 
   prove every other, layout in layouts {
-    before.spare_groups(layout) == before.rankings[other].surplus()
-      and after.spare_groups(layout) == after.rankings[other].surplus()
+    before.surplus(layout) == before.rankings[other].surplus()
+      and after.surplus(layout) == after.rankings[other].surplus()
   }
 
   sum_differs_at(
     layouts,
     class,
-    layout => before.spare_groups(layout) * layout.pages,
-    layout => after.spare_groups(layout) * layout.pages,
+    layout => before.surplus(layout) * layout.pages,
+    layout => after.surplus(layout) * layout.pages,
   )
 }
 

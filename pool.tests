@@ -42,12 +42,12 @@ test "sizes with the same layout share a group" {
 }
 
 test "every size is stored in a group of its own layout" {
-  max_pages = each(1..9)
-  var pool = Pool.new(max_pages)
+  max_group_pages = each(1..9)
+  var pool = Pool.new(max_group_pages)
   zeros = [u8(0); page_size]
   for size in 0..=page_size {
     place = pool.store(zeros[..size], 0)
-    layout = layout_for(size, max_pages)
+    layout = layout_for(size, max_group_pages)
     expect pool.pages == layout.pages
     expect pool.groups[Int(place.group)] is :held(group) and group.slot_size == layout.slot_size
     pool.free(place)

@@ -27,8 +27,13 @@ fn thin_out(edit store: Store, edit handles: Deque<Handle>, edit rng: random.Rng
   }
 }
 
-fn run(workload: Workload, limit: PageCount, length: GroupLength, edit handles: Deque<Handle>) {
-  var store = Store.new(length), rng = random.new(1)
+fn run(
+  workload: Workload,
+  limit: PageCount,
+  max_group_pages: GroupLength,
+  edit handles: Deque<Handle>,
+) {
+  var store = Store.new(max_group_pages), rng = random.new(1)
   store.set_page_limit(limit)
   match workload {
     :ordinary => for _ in 0..limit * 15 {
@@ -77,12 +82,12 @@ pub fn measure() -> u8 {
   [name, pages, group_pages] = Env.args() else return usage()
   workload = Workload.from_name(name) else return usage()
   limit = PageCount.of(pages.to_int() else return usage()) else return usage()
-  length = GroupLength.of(group_pages.to_int() else return usage()) else return usage()
+  max_group_pages = GroupLength.of(group_pages.to_int() else return usage()) else return usage()
 
   smallest = if workload is :ordinary { 512 } else { 16 }
   var handles = room_for_handles(limit * page_size / smallest + 1024)
   before = status_bytes("VmRSS:")
-  run(workload, limit, length, edit handles)
+  run(workload, limit, max_group_pages, edit handles)
   Console.print("{status_bytes("VmHWM:") - before}")
   0
 }

@@ -6,9 +6,9 @@ import random
 type Shape = (Int, Int)
 
 // This follows the spec's words, and shares nothing with the store.
-fn shape_for(size: Int, max_pages: Int) -> Shape {
+fn shape_for(size: Int, max_group_pages: Int) -> Shape {
   slot_size = max(16, (size + 15) / 16 * 16)
-  lengths = List.filled_by(max_pages, i => i + 1)
+  lengths = List.filled_by(max_group_pages, i => i + 1)
   best = lengths.min_by(pages => (F64(pages * 4096 % slot_size) / F64(pages), pages))
     else panic("some length is permitted")
 
@@ -46,14 +46,16 @@ data Tally { blobs: Int = 0, groups: Int = 0 }
 
 unique type Pair {
   store: Store,
-  max_pages: Int,
+  max_group_pages: Int,
   blobs: Map<Handle, List<u8>> = Map(),
   handles: List<Handle> = [],  // All that have been returned, whether or not they're still in use.
   tallies: Map<Shape, Tally> = Map(),
   limit: Int? = none,
 }
 
-fn Pair.new(max_pages: Int) -> Pair { Pair { store: Store.new(max_pages), max_pages } }
+fn Pair.new(max_group_pages: Int) -> Pair {
+  Pair { store: Store.new(max_group_pages), max_group_pages }
+}
 
 fn Pair.put(edit self, blob: [u8]) {
   if @refusal(blob.size) is some(refusal) {
@@ -69,7 +71,7 @@ fn Pair.put(edit self, blob: [u8]) {
 fn Pair.refusal(self, size: Size) -> PutError? {
   if size > 4096 { return :too_large(size) }
   limit = try @limit
-  (pages, slots) = shape_for(size, @max_pages)
+  (pages, slots) = shape_for(size, @max_group_pages)
   if pages > limit { return :never_fits(pages) }
   short = @fewest_pages() + pages - limit
   if @needs_group((pages, slots)) and short > 0 { :full(short) } else { none }
@@ -93,7 +95,7 @@ fn Pair.check_refused(edit self, blob: [u8], refusal: PutError) {
 
 // If the blob's new group goes over the limit, the store has to compact in part by the excess.
 fn Pair.check_stored(edit self, blob: [u8]) {
-  shape = shape_for(blob.size, @max_pages)
+  shape = shape_for(blob.size, @max_group_pages)
   excess = if @needs_group(shape) and @limit is some(limit) {
     @pages() + shape.0 - limit
   } else {
@@ -152,7 +154,7 @@ fn Pair.remove(edit self, pick: Int) {
   if @blobs.swap_remove(handle) is some(blob) {
     // The model doesn't know which group the blob was in, so it accepts one group's release, as
     // long as the rest hold all the blobs and none has to be empty.
-    (pages, slots) = shape_for(blob.size, @max_pages)
+    (pages, slots) = shape_for(blob.size, @max_group_pages)
     edit tally = @tallies.get_or_insert((pages, slots), Tally {})
     tally.blobs -= 1
     if @store.pages() < pages_before { tally.groups -= 1 }
@@ -191,7 +193,7 @@ fn Pair.clear(edit self) {
 fn Pair.groups(self) -> Groups {
   var counts = Map<(Shape, Int?), Int>(), groups = Groups()
   for handle, blob in @blobs {
-    counts.increment((shape_for(blob.size, @max_pages), group_number(@store, handle)))
+    counts.increment((shape_for(blob.size, @max_group_pages), group_number(@store, handle)))
   }
 
   for (shape, _), count in counts { groups.get_or_insert(shape, []).push(count) }
