@@ -15,20 +15,23 @@ import ./handles { HandleTable }
 import ./layout
 import ./pool { Pool }
 import ./ranking { GroupId }
+import ./room
 
 // The size of a page, and of the largest blob.
 pub const page_size = layout.page_size
 
 pub type Handle = handles.Handle
 pub type BlobSize = layout.BlobSize
+pub type ByteCount = layout.ByteCount
 pub type GroupLength = layout.GroupLength
 pub type Layout = layout.Layout
 pub type PageCount = layout.PageCount
 pub type SlotCount = layout.SlotCount
 pub type SlotSize = layout.SlotSize
 
-// A size that a caller asks about. It needn't be a real blob's, so it may not fit in a Size.
-pub type ByteCount = Int where it >= 0
+// These are why a put or a limit is refused.
+pub type PutError = room.PutError
+pub type LimitTooLow = room.LimitTooLow
 
 // It's unique so that a slip can't copy all of its pages.
 pub unique type Store {
@@ -69,31 +72,6 @@ pub unique type Store {
 
   // Only emptying uses up an epoch of the handles.
   claim every pub method except [clear] { @handles.epoch == old @handles.epoch }
-
-// `never_fits` holds the length of a group that's longer than the limit, so removing blobs wouldn't
-// help. `full` holds how many pages short the store would still be after a whole compaction.
-pub type PutError = too_large(ByteCount) | out_of_handles | never_fits(GroupLength) | full(Size)
-
-PutError is Shown {
-  fn text(self) -> Text {
-    match self {
-      :too_large(size) => "a blob of {size} bytes is larger than a page of {page_size}"
-      :out_of_handles => "the store has no handles left"
-      :never_fits(pages) =>
-        "the blob never fits, since its group of {pages.with_noun("page")} is over the limit"
-      :full(short) => "the store is full, and {short.with_noun("page")} short"
-    }
-  }
-}
-
-// A whole compaction would still leave the store `short` pages over the limit.
-pub data LimitTooLow { short: Size }
-
-LimitTooLow is Shown {
-  fn text(self) -> Text {
-    "the limit is {@short.with_noun("page")} short of what the blobs need"
-  }
-}
 
 pub data BufferTooSmall { needed: Size }
 
@@ -168,13 +146,8 @@ pub fn Store.set_page_limit(edit self, limit: PageCount) fails LimitTooLow {
   claim never uses group.Group.new
   claim never allocates
 
-  excess = @pool.pages - limit
-  if excess > 0 {
-    short = @shortfall(excess)
-    if short > 0 { fail LimitTooLow { short } }
-    @compact_in_part(excess)
-  }
-
+  excess = room.excess_over(@pool, limit)
+  if excess > 0 { @compact_in_part(excess) }
   @pool.set_limit(limit)
 }
 
@@ -200,29 +173,10 @@ pub fn Store.pages_short(self, size: ByteCount) -> Size fails PutError {
 
   claim never allocates
 
-  if size > page_size { fail :too_large(size) }
   proof pool.reclaimable_is_never_negative(@pool)
-  excess = @excess_for(size)
-  if excess == 0 { 0 } else { @shortfall(excess) }
+  _ = room.excess_for_put(@pool, size, has_handle: true) catch :full(short) { return short }
+  0
 }
-
-// Returns how many pages over the limit a put of this size would go, if nothing were compacted. It
-// fails if the put would go over even in an empty store.
-fn Store.excess_for(self, size: BlobSize) -> Size fails PutError {
-  claim if @never_fits(size) {
-    fails :never_fits(reported) and reported == @layout_of(size).pages
-  } else {
-    succeeds and result == @pool.excess(@layout_of(size))
-  }
-
-  limit = @pool.limit else return 0
-  pages = @pool.group_pages_for(size)
-  if pages > limit { fail :never_fits(pages) }
-  @pool.excess_for(size)
-}
-
-// Returns how many of these pages a whole compaction couldn't release.
-fn Store.shortfall(self, excess: Size) -> Size { max(excess - @reclaimable_pages(), 0) }
 
 // Stores a copy of a blob, and returns a handle that this store has never returned before. If it
 // needs a new group that would go over the limit, it first compacts in part by the excess.
@@ -289,30 +243,17 @@ pub fn Store.put(edit self, blob: [u8]) -> Handle fails PutError {
 
   proof pool.pages_need_blobs(@pool)
   proof pool.reclaimable_is_never_negative(@pool)
-  owner = @make_room(blob.size)
+  next_index = @handles.next_index()
+  excess = room.excess_for_put(@pool, blob.size, has_handle: next_index is not none)
+  if excess > 0 { @compact_in_part(excess) }
+
+  owner = next_index else never
   prove @handles.matches(@pool) and @handles.live(owner) is none
   place = @pool.store(blob, owner)
   handle = @handles.insert(blob.size, place)
   @blob_count += 1
   @stored_bytes += blob.size
   handle
-}
-
-// Makes sure that a blob can be stored within the limit, and returns the index of its handle. This
-// is the only part of a put that can fail, which it has to be able to do with no memory left.
-fn Store.make_room(edit self, size: Size) -> u32 fails PutError {
-  claim never allocates
-
-  if size > page_size { fail :too_large(size) }
-  owner = @handles.next_index() else fail :out_of_handles
-  excess = @excess_for(size)
-  if excess > 0 {
-    short = @shortfall(excess)
-    if short > 0 { fail :full(short) }
-    @compact_in_part(excess)
-  }
-
-  owner
 }
 
 // Returns a copy of a blob, or none if it has been removed.

@@ -77,6 +77,7 @@ pub fn HandleTable.new(capacity: u32 = most_entries) -> HandleTable {
 pub fn HandleTable.next_index(self) -> u32? {
   claim result == @first_vacant() and (result is none) == @is_used_up()
   claim if result is some(index) { @live(index) is none and @live_count() < @capacity }
+  claim never allocates
 
   if @last_vacated != no_entry { return @last_vacated }
   if @entries.size < @capacity and @epoch < last_epoch { u32(@entries.size) } else { none }

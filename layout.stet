@@ -17,6 +17,9 @@ pub type GroupLength = Int where 1 <= it <= group_pages_ceiling
 pub type PageCount = Int where it >= 0
 pub type SlotCount = Int where 1 <= it <= most_slots
 
+// A size that a caller asks about. It needn't be a real blob's, so it may not fit in a Size.
+pub type ByteCount = Int where it >= 0
+
 // The shape of a group: `slots` slots of `slot_size` bytes, laid end to end across `pages` pages.
 pub data Layout { pages: GroupLength, slots: SlotCount, slot_size: SlotSize }
   where slots * slot_size <= pages * page_size

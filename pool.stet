@@ -90,14 +90,10 @@ pub fn Pool.group_pages_for(self, size: BlobSize) -> GroupLength {
   @classes.layouts[@classes.class_for(size)].pages
 }
 
-// Returns how many pages over the limit the pool would go, if it stored a blob of this size now.
-pub fn Pool.excess_for(self, size: BlobSize) -> Size {
-  claim result == @excess(layout_for(size, @classes.max_group_pages))
+pub fn Pool.has_free_slot_for(self, size: BlobSize) -> Bool {
+  claim result == @has_room(layout_for(size, @classes.max_group_pages))
 
-  limit = @limit else return 0
-  class = @classes.class_for(size)
-  if @rankings[class].fullest_with_room() is not none { return 0 }
-  max(@pages + @classes.layouts[class].pages - limit, 0)
+  @rankings[@classes.class_for(size)].fullest_with_room() is not none
 }
 
 // Copies a blob into the fullest group that has room for it, or else into a new one.
