@@ -184,11 +184,7 @@ pub spec fn keeps_blobs(pool: Pool, handles: HandleTable, was: Pool, had: Handle
   handles.matches(pool)
     and handles.only_moved_since(had)
     and (every owner: u32 { handles.content(owner, pool) == had.content(owner, was) })
-    and (every owner: u32 {
-      if had.place_of(owner) is some(from) and pool.used(from.group) is not none {
-        handles.place_of(owner) == from
-      }
-    })
+    and handles.only_moved_released_groups(had, pool)
     and pool.has_no_new_group(was)
     and pool.has_no_empty_group()
     and pool.blob_count() == was.blob_count()

@@ -183,14 +183,32 @@ pub fn Store.pages_short(self, size: ByteCount) -> Size fails PutError {
 pub fn Store.put(edit self, blob: [u8]) -> Handle fails PutError {
   spec was = old self
 
-  claim if succeeds { @get(result) is some(stored) and stored == blob }
-  claim if succeeds {
-    @blob(result) == some(blob) and @differs_only_in(result, was)
+  // It fails for the first of these reasons that applies, and for no other.
+  claim if blob.size > page_size {
+    fails :too_large(size) and size == blob.size
+  } else if not was.has_handles_left() {
+    fails :out_of_handles
+  } else if was.never_fits(blob.size) {
+    fails :never_fits(pages) and pages == was.layout_of(blob.size).pages
+  } else if was.short_for(blob.size) > 0 {
+    fails :full(short) and short == was.short_for(blob.size)
+  } else {
+    succeeds
   }
 
-  claim if succeeds { @has_issued(result) and not was.has_issued(result) }
+  claim if fails { identical(self, was) }
+
+  // Callers remove blobs for as long as they're told this, so there has to be one to remove.
+  claim if fails :full(_) { was.blob_count > 0 }
+
+  // It adds this blob under a new handle, and leaves the others as they were.
   claim if succeeds {
-    @blob_count == was.blob_count + 1 and @stored_bytes == was.stored_bytes + blob.size
+    @blob(result) == some(blob)
+      and @differs_only_in(result, was)
+      and @has_issued(result)
+      and not was.has_issued(result)
+      and @blob_count == was.blob_count + 1
+      and @stored_bytes == was.stored_bytes + blob.size
   }
 
   // It goes into the fullest group that has room, and pages are only taken if there's none. Nothing
@@ -213,33 +231,6 @@ pub fn Store.put(edit self, blob: [u8]) -> Handle fails PutError {
   }
 
   claim Store.compact_in_part.calls.size <= 1 and Store.compact never called
-
-  claim fails
-    == (blob.size > page_size
-      or was.handles.is_used_up()
-      or was.never_fits(blob.size)
-      or was.short_for(blob.size) > 0)
-  claim if blob.size > page_size { fails :too_large(size) and size == blob.size }
-  claim if fails :too_large(_) { blob.size > page_size }
-  claim if fails :out_of_handles { was.handles.is_used_up() }
-  claim if fails :never_fits(pages) {
-    blob.size <= page_size
-      and not was.handles.is_used_up()
-      and was.never_fits(blob.size)
-      and pages == was.layout_of(blob.size).pages
-  }
-
-  claim if fails :full(short) {
-    blob.size <= page_size
-      and not was.handles.is_used_up()
-      and not was.never_fits(blob.size)
-      and short == was.short_for(blob.size)
-      and short > 0
-  }
-
-  // Callers remove blobs for as long as they're told this, so there has to be one to remove.
-  claim if fails :full(_) { was.blob_count > 0 }
-  claim if fails { identical(self, was) }
 
   proof pool.pages_need_blobs(@pool)
   proof pool.reclaimable_is_never_negative(@pool)
@@ -269,10 +260,6 @@ pub fn Store.get(self, handle: Handle) -> List<u8>? {
 // Copies a blob to the start of a buffer, without allocating, and returns its size. It returns none
 // if the blob has been removed. A buffer of page_size bytes is always large enough.
 pub fn Store.read_into(self, handle: Handle, edit buffer: [u8]) -> Size? fails BufferTooSmall {
-  claim if succeeds and result is some(size) {
-    @get(handle) is some(blob) and buffer[..size] == blob
-  }
-
   claim match @blob(handle) {
     none => succeeds and result is none and buffer == old buffer
     some(blob) if buffer.size < blob.size =>
@@ -351,14 +338,7 @@ pub fn Store.compact(edit self) -> ignorable Size {
   claim every handle: Handle { @blob(handle) == (old self).blob(handle) }
   claim @pool.is_compact() and @pool.kept_the_fullest(old @pool)
   claim @reclaimable_pages() == 0 and @has_no_new_room(old self)
-
-  // It only moves the blobs of the groups that it releases.
-  claim every owner: u32 {
-    if (old self).handles.place_of(owner) is some(from) and @pool.used(from.group) is not none {
-      @handles.place_of(owner) == from
-    }
-  }
-
+  claim @handles.only_moved_released_groups(old @handles, @pool)
   claim never uses group.Group.new
   claim never allocates
 
@@ -376,8 +356,8 @@ pub fn Store.compact_in_part(edit self, wanted: PageCount) -> ignorable Size {
   claim min(wanted, was.reclaimable_pages()) <= result < wanted + layout.group_pages_ceiling
   claim if wanted == 0 { identical(self, was) }
   claim every handle: Handle { @blob(handle) == was.blob(handle) }
-  claim @pool.kept_the_fullest(was.pool) and @only_moved_released_groups(was)
-  claim @has_no_new_room(was)
+  claim @pool.kept_the_fullest(was.pool) and @has_no_new_room(was)
+  claim @handles.only_moved_released_groups(was.handles, @pool)
   claim never uses group.Group.new
   claim never allocates
 
@@ -407,15 +387,6 @@ pub spec fn Store.has_handles_left(self) -> Bool { not @handles.is_used_up() }
 // Whether every other handle leads to just what it did.
 pub spec fn Store.differs_only_in(self, handle: Handle, was: Store) -> Bool {
   every other: Handle { other == handle or @blob(other) == was.blob(other) }
-}
-
-// Whether each blob is where it was, unless its group has been released.
-spec fn Store.only_moved_released_groups(self, was: Store) -> Bool {
-  every owner: u32 {
-    if was.handles.place_of(owner) is some(from) and @pool.used(from.group) is not none {
-      @handles.place_of(owner) == from
-    }
-  }
 }
 
 spec fn Store.max_group_pages(self) -> GroupLength { @pool.classes.max_group_pages }

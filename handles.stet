@@ -232,6 +232,15 @@ pub spec fn HandleTable.only_moved_since(self, was: HandleTable) -> Bool {
     }
 }
 
+// Whether each blob is where it was, unless its group is no longer in the pool.
+pub spec fn HandleTable.only_moved_released_groups(self, was: HandleTable, pool: Pool) -> Bool {
+  every owner: u32 {
+    if was.place_of(owner) is some(from) and pool.used(from.group) is not none {
+      @place_of(owner) == from
+    }
+  }
+}
+
 // If this called Entry.place, a program that says `must not panic` couldn't rely on `matches`.
 pub spec fn HandleTable.place_of(self, index: u32) -> Place? {
   entry = try @live(index)

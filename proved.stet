@@ -28,26 +28,18 @@ pub fn read_back_later(edit store: Store, blob: [u8], calls: [Call]) -> List<u8>
   store.get(handle)
 }
 
-// Once a blob is removed, its handle never reads or removes anything, and is never given out again.
-pub fn is_ever_revived(edit store: Store, handle: Handle, calls: [Call]) -> Bool {
-  claim not result
-
-  if not store.remove(handle) { return false }
-  for call in calls {
-    invariant store.has_issued(handle) and store.blob(handle) is none
-
-    if make(edit store, call) == handle { return true }
-  }
-
-  store.get(handle) is not none or store.size_of(handle) is not none or store.remove(handle)
-}
-
-// The same goes for a blob that's removed by emptying the store.
-pub fn is_revived_after_clear(edit store: Store, handle: Handle, calls: [Call]) -> Bool {
+// Once a blob is removed, by itself or by emptying the store, its handle never reads or removes
+// anything, and is never given out again.
+pub fn is_ever_revived(
+  edit store: Store,
+  handle: Handle,
+  by_emptying: Bool,
+  calls: [Call],
+) -> Bool {
   claim not result
 
   if store.size_of(handle) is none { return false }
-  store.clear()
+  if by_emptying { store.clear() } else { _ = store.remove(handle) }
   for call in calls {
     invariant store.has_issued(handle) and store.blob(handle) is none
 
