@@ -1,5 +1,6 @@
 // Empties the sparsest groups into the fullest, and tells the handles where their blobs have gone.
 
+import ./cheapest { cheapest_class, is_cheapest }
 import ./handles { HandleTable }
 import ./layout { group_pages_ceiling }
 import ./pool {
@@ -60,7 +61,7 @@ pub fn compact_in_part(edit pool: Pool, edit handles: HandleTable, wanted: Int) 
   claim before empty_sparsest(now, _, class) {
     was.pages - now.pages < wanted
       and now.rankings.get(class)?.order.last() is some(id)
-      and now.is_cheapest(id)
+      and is_cheapest(now, id)
   }
 
   var released: Size = 0
@@ -81,7 +82,7 @@ pub fn compact_in_part(edit pool: Pool, edit handles: HandleTable, wanted: Int) 
     invariant if wanted <= 0 { identical(pool, was) and identical(handles, old handles) }
     decreases pool.pages
 
-    class = pool.cheapest_class() else break
+    class = cheapest_class(pool) else break
     spec before = pool
     released += empty_sparsest(edit pool, edit handles, class)
     proof one_spare_group_fewer(before, pool, class)

@@ -181,54 +181,10 @@ pub fn Pool.reclaimable_pages(self) -> Size {
   pages
 }
 
-// Of the classes that can spare a group, returns the one whose sparsest group has the fewest blobs
-// for each of its pages. On a tie, it's the one with smaller slots.
-pub fn Pool.cheapest_class(self) -> Size? {
-  claim if result is some(class) {
-    class < @rankings.size
-      and @rankings[class].surplus() > 0
-      and @rankings[class].order.last() is some(id)
-      and @is_cheapest(id)
-  } else {
-    @reclaimable() == 0
-  }
-
-  var cheapest: Size? = none
-  for class, ranking in @rankings {
-    invariant if cheapest is some(best) {
-      best < class and @rankings[best].surplus() > 0 and every other in 0..class {
-        @rankings[other].surplus() == 0 or not @sparsest_cost(other).is_below(@sparsest_cost(best))
-      }
-    } else {
-      @reclaimable_before(class) == 0
-        and every other in 0..class { @rankings[other].surplus() == 0 }
-    }
-
-    if ranking.spare_groups() == 0 { continue }
-    if cheapest is some(best) and not @is_cheaper(class, best) { continue }
-    cheapest = class
-  }
-
-  cheapest
-}
-
-fn Pool.is_cheaper(self, class: Size, other: Size) -> Bool {
-  proved require class < @rankings.size and @rankings[class].order.size > 0
-  proved require other < @rankings.size and @rankings[other].order.size > 0
-  claim result == @sparsest_cost(class).is_below(@sparsest_cost(other))
-
-  a = @classes.layouts[class]
-  b = @classes.layouts[other]
-
-  // The fractions are cross-multiplied to keep them exact.
-  saving = @fewest_blobs(other) * a.pages - @fewest_blobs(class) * b.pages
-  saving > 0 or (saving == 0 and a.slot_size < b.slot_size)
-}
-
 // Returns how many blobs a class's sparsest group has.
-fn Pool.fewest_blobs(self, class: Size) -> Size {
+pub fn Pool.fewest_blobs(self, class: Size) -> Size {
   proved require class < @rankings.size and @rankings[class].order.size > 0
-  claim result == @sparsest_cost(class).blobs
+  claim @rankings[class].counts.last() is some(count) and result == count
 
   id = @rankings[class].order.last() else never
   :held(group) = @groups[Int(id)] else never
@@ -411,37 +367,6 @@ pub spec fn Pool.reclaimable_before(self, class: Int) -> Int {
   @classes.layouts[..class.clamp(0, @classes.layouts.size)].sum(
     layout => @surplus(layout) * layout.pages
   )
-}
-
-// What it takes to empty a group.
-spec data Cost { blobs: Int, layout: Layout }
-
-// Whether it has fewer blobs for each page, or as many in smaller slots. Every group length divides
-// 840, so the fractions are exact.
-spec fn Cost.is_below(self, other: Cost) -> Bool {
-  @blobs_per_840_pages() < other.blobs_per_840_pages()
-    or (@blobs_per_840_pages() == other.blobs_per_840_pages()
-      and @layout.slot_size < other.layout.slot_size)
-}
-
-spec fn Cost.blobs_per_840_pages(self) -> Int { @blobs * (840 / @layout.pages) }
-
-spec fn Pool.sparsest_cost(self, class: Int) -> Cost {
-  require 0 <= class < @rankings.size
-
-  Cost { blobs: @rankings[class].counts.last() else 0, layout: @classes.layouts[class] }
-}
-
-// Whether this group's layout can spare one, and no group of such a layout costs less to empty.
-pub spec fn Pool.is_cheapest(self, id: GroupId) -> Bool {
-  @group_at(id) is some(chosen) and @surplus(chosen.layout) > 0 and every other: GroupId {
-    if @group_at(other) is some(group) and @surplus(group.layout) > 0 {
-      not Cost { blobs: group.used, layout: group.layout }.is_below(Cost {
-        blobs: chosen.used,
-        layout: chosen.layout,
-      })
-    }
-  }
 }
 
 pub spec fn Pool.is_compact(self) -> Bool {
