@@ -3,10 +3,7 @@
 import ./cheapest { cheapest_class, is_cheapest }
 import ./handles { HandleTable }
 import ./layout { group_pages_ceiling }
-import ./pool {
-  Place, Pool, full_classes_stay_full, one_spare_group_fewer, prefixes_keep_the_fullest,
-  reclaimable_is_never_negative,
-}
+import ./pool { Place, Pool, reclaimable_is_never_negative }
 import ./ranking { GroupId }
 
 // Returns how many pages it released.
@@ -16,8 +13,8 @@ pub fn compact(edit pool: Pool, edit handles: HandleTable) -> Size {
   proved require handles.matches(pool) and pool.has_no_empty_group()
   claim keeps_blobs(pool, handles, was, old handles)
   claim result == was.pages - pool.pages and result == was.reclaimable()
-  claim pool.is_compact() and pool.kept_the_fullest(was)
-  claim pool.reclaimable() == 0 and pool.has_no_new_room(was)
+  claim is_compact(pool) and kept_the_fullest(pool, was)
+  claim pool.reclaimable() == 0 and has_no_new_room(pool, was)
 
   var released: Size = 0
   for class in 0..pool.rankings.size {
@@ -51,11 +48,11 @@ pub fn compact_in_part(edit pool: Pool, edit handles: HandleTable, wanted: Int) 
   spec spare = was.reclaimable()
 
   proved require handles.matches(pool) and pool.has_no_empty_group()
-  claim keeps_blobs(pool, handles, was, old handles) and pool.kept_the_fullest(was)
+  claim keeps_blobs(pool, handles, was, old handles) and kept_the_fullest(pool, was)
   claim result == was.pages - pool.pages and result == spare - pool.reclaimable()
   claim min(wanted, spare) <= result <= spare and result < max(wanted + group_pages_ceiling, 1)
   claim if wanted <= 0 { identical(pool, was) and identical(handles, old handles) }
-  claim pool.has_no_new_room(was)
+  claim has_no_new_room(pool, was)
 
   // It only empties a group while it's still short, and then always the cheapest.
   claim before empty_sparsest(now, _, class) {
@@ -141,7 +138,7 @@ fn empty_sparsest(edit pool: Pool, edit handles: HandleTable, class: Size) -> Si
   source = pool.remove_sparsest(class)
   for next in 0..pool.classes.layouts[class].slots {
     invariant handles.only_moved_since(old handles) and pool.only_changed_class(class, was)
-    invariant pool.has_no_empty_group() and pool.has_no_new_group(was) and pool.used(gone) is none
+    invariant pool.has_no_empty_group() and has_no_new_group(pool, was) and pool.used(gone) is none
     invariant pool.rankings[class].order == was.rankings[class].order[..kept]
 
     // The blobs that are still to move are missing from the pool's counts.
@@ -179,15 +176,104 @@ fn empty_sparsest(edit pool: Pool, edit handles: HandleTable, class: Size) -> Si
   source.page_count()
 }
 
+// The claims are written in terms of these definitions.
+
 // Whether each handle still leads to the same bytes, in a slot of the same layout, and in the very
 // same slot if its group has been kept.
-pub spec fn keeps_blobs(pool: Pool, handles: HandleTable, was: Pool, had: HandleTable) -> Bool {
+spec fn keeps_blobs(pool: Pool, handles: HandleTable, was: Pool, had: HandleTable) -> Bool {
   handles.matches(pool)
     and handles.only_moved_since(had)
     and (every owner: u32 { handles.content(owner, pool) == had.content(owner, was) })
     and handles.only_moved_released_groups(had, pool)
-    and pool.has_no_new_group(was)
+    and has_no_new_group(pool, was)
     and pool.has_no_empty_group()
     and pool.blob_count() == was.blob_count()
     and identical(pool.classes, was.classes)
+}
+
+pub spec fn is_compact(pool: Pool) -> Bool {
+  every id: GroupId {
+    if pool.group_at(id) is some(group) { pool.surplus(group.layout) == 0 }
+  }
+}
+
+// Whether no group that has been released was fuller than one of its layout that's been kept.
+pub spec fn kept_the_fullest(pool: Pool, was: Pool) -> Bool {
+  every gone: GroupId {
+    every kept: GroupId {
+      if pool.group_at(gone) is none
+          and pool.group_at(kept) is not none
+          and was.group_at(gone) is some(a)
+          and was.group_at(kept) is some(b)
+          and a.layout == b.layout {
+        a.used <= b.used
+      }
+    }
+  }
+}
+
+spec fn has_no_new_group(pool: Pool, was: Pool) -> Bool {
+  every id: GroupId { pool.used(id) is none or was.used(id) is not none }
+}
+
+// Whether each layout that had no room still has none.
+spec fn has_no_new_room(pool: Pool, was: Pool) -> Bool {
+  every layout in was.classes.layouts { was.has_room(layout) or not pool.has_room(layout) }
+}
+
+// Releasing a spare group of one class leaves the others with as many to spare.
+proof fn one_spare_group_fewer(before: Pool, after: Pool, class: Size) {
+  spec layouts = before.classes.layouts
+
+  require class < before.rankings.size and after.only_changed_class(class, before)
+  require after.rankings[class].surplus() == before.rankings[class].surplus() - 1
+
+  claim after.reclaimable() == before.reclaimable() - layouts[class].pages
+
+  prove every other, layout in layouts {
+    before.surplus(layout) == before.rankings[other].surplus()
+      and after.surplus(layout) == after.rankings[other].surplus()
+  }
+
+  sum_differs_at(
+    layouts,
+    class,
+    layout => before.surplus(layout) * layout.pages,
+    layout => after.surplus(layout) * layout.pages,
+  )
+}
+
+// The rankings are sorted, so cutting their ends off drops the sparsest groups.
+proof fn prefixes_keep_the_fullest(before: Pool, after: Pool) {
+  require identical(after.classes, before.classes)
+  require every class, ranking in after.rankings {
+    ranking.order.is_prefix_of(before.rankings[class].order)
+  }
+
+  claim kept_the_fullest(after, before)
+}
+
+// A class with no room has no group to spare, so a compaction passes it by.
+proof fn full_classes_stay_full(before: Pool, after: Pool) {
+  require identical(after.classes, before.classes)
+  require every class, ranking in before.rankings {
+    ranking.surplus() > 0 or identical(after.rankings[class], ranking)
+  }
+
+  claim has_no_new_room(after, before)
+
+  prove every class, layout in before.classes.layouts {
+    before.has_room(layout) or not after.has_room(layout)
+  } by {
+    room_is_ranked(before, class)
+  }
+}
+
+proof fn room_is_ranked(pool: Pool, class: Size) {
+  require class < pool.rankings.size
+
+  spec ranking = pool.rankings[class]
+
+  claim pool.has_room(pool.classes.layouts[class]) == (ranking.next_to_fill() is not none)
+  claim ranking.next_to_fill() is not none or ranking.surplus() == 0
 }

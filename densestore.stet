@@ -215,7 +215,7 @@ pub fn Store.put(edit self, blob: [u8]) -> Handle fails PutError {
   // is released or moved unless those would go over the limit, and then only enough.
   claim if succeeds {
     shape = was.layout_of(blob.size)
-    excess = was.pool.excess(shape)
+    excess = was.excess_for(blob.size)
     released = was.pages() + (if was.pool.has_room(shape) { 0 } else { shape.pages }) - @pages()
     @group_of(result) is some(group)
       and was.pool.none_with_room_is_fuller(group, shape)
@@ -227,7 +227,7 @@ pub fn Store.put(edit self, blob: [u8]) -> Handle fails PutError {
   }
 
   claim before Store.compact_in_part(_, wanted) {
-    blob.size <= page_size and wanted == was.pool.excess(was.layout_of(blob.size))
+    blob.size <= page_size and wanted == was.excess_for(blob.size)
   }
 
   claim Store.compact_in_part.calls.size <= 1 and Store.compact never called
@@ -336,7 +336,7 @@ pub fn Store.compact(edit self) -> ignorable Size {
   claim result == (old self).pages() - @pages()
   claim result == (old self).reclaimable_pages()
   claim every handle: Handle { @blob(handle) == (old self).blob(handle) }
-  claim @pool.is_compact() and @pool.kept_the_fullest(old @pool)
+  claim compaction.is_compact(@pool) and compaction.kept_the_fullest(@pool, old @pool)
   claim @reclaimable_pages() == 0 and @has_no_new_room(old self)
   claim @handles.only_moved_released_groups(old @handles, @pool)
   claim never uses group.Group.new
@@ -356,7 +356,7 @@ pub fn Store.compact_in_part(edit self, wanted: PageCount) -> ignorable Size {
   claim min(wanted, was.reclaimable_pages()) <= result < wanted + layout.group_pages_ceiling
   claim if wanted == 0 { identical(self, was) }
   claim every handle: Handle { @blob(handle) == was.blob(handle) }
-  claim @pool.kept_the_fullest(was.pool) and @has_no_new_room(was)
+  claim compaction.kept_the_fullest(@pool, was.pool) and @has_no_new_room(was)
   claim @handles.only_moved_released_groups(was.handles, @pool)
   claim never uses group.Group.new
   claim never allocates
@@ -408,6 +408,13 @@ spec fn Store.fewest_pages(self) -> Int { @pool.pages - @pool.reclaimable() }
 // Whether this size's group has more pages than the limit.
 pub spec fn Store.never_fits(self, size: BlobSize) -> Bool {
   @pool.limit is some(limit) and @layout_of(size).pages > limit
+}
+
+// How many pages over the limit a put would go, if nothing were compacted.
+spec fn Store.excess_for(self, size: BlobSize) -> Int {
+  shape = @layout_of(size)
+  limit = @pool.limit else return 0
+  if @pool.has_room(shape) { 0 } else { max(@pool.pages + shape.pages - limit, 0) }
 }
 
 // How many pages short a put is: those that a compaction would leave, plus the new group's, less

@@ -1,4 +1,8 @@
 // Owns all the groups. It finds a slot for each blob, and takes and releases pages to suit.
+//
+// The limit on pages is kept here so that it's proved to hold whenever pages are taken. Whether
+// there's room under it is decided in room.stet, and which groups to empty in compaction.stet and
+// cheapest.stet.
 
 import ./classes { SizeClasses }
 import ./group { Content, Group }
@@ -105,7 +109,7 @@ pub fn Pool.store(edit self, blob: [u8], owner: u32) -> Place {
 
   proved require @has_no_empty_group() and @blob_count() < u32.max_value()
   proved require @classes.layouts.get(@classes.class_of(blob.size)) is some(shape)
-    and @excess(shape) == 0
+    and if @limit is some(limit) { @has_room(shape) or @pages + shape.pages <= limit }
   claim was.content(result) is none and @differs_only_in(result, was)
   claim @content(result) is some(content)
     and content.owner == owner
@@ -328,23 +332,8 @@ pub spec fn Pool.has_no_empty_group(self) -> Bool {
   every id: GroupId { @used(id) != 0 }
 }
 
-pub spec fn Pool.has_no_new_group(self, was: Pool) -> Bool {
-  every id: GroupId { @used(id) is none or was.used(id) is not none }
-}
-
 pub spec fn Pool.has_room(self, layout: Layout) -> Bool {
   any id: GroupId { @has_room_in(id, layout) }
-}
-
-// Whether each layout that had no room still has none.
-pub spec fn Pool.has_no_new_room(self, was: Pool) -> Bool {
-  every layout in was.classes.layouts { was.has_room(layout) or not @has_room(layout) }
-}
-
-// How many pages over the limit it would go, if it stored a blob in this layout.
-pub spec fn Pool.excess(self, layout: Layout) -> Int {
-  limit = @limit else return 0
-  if @has_room(layout) { 0 } else { max(@pages + layout.pages - limit, 0) }
 }
 
 // A group that isn't there yet counts as empty.
@@ -367,27 +356,6 @@ pub spec fn Pool.reclaimable_before(self, class: Int) -> Int {
   @classes.layouts[..class.clamp(0, @classes.layouts.size)].sum(
     layout => @surplus(layout) * layout.pages
   )
-}
-
-pub spec fn Pool.is_compact(self) -> Bool {
-  every id: GroupId {
-    if @group_at(id) is some(group) { @surplus(group.layout) == 0 }
-  }
-}
-
-// Whether no group that has been released was fuller than one of its layout that's been kept.
-pub spec fn Pool.kept_the_fullest(self, was: Pool) -> Bool {
-  every gone: GroupId {
-    every kept: GroupId {
-      if @group_at(gone) is none
-          and @group_at(kept) is not none
-          and was.group_at(gone) is some(a)
-          and was.group_at(kept) is some(b)
-          and a.layout == b.layout {
-        a.used <= b.used
-      }
-    }
-  }
 }
 
 pub spec fn Pool.only_changed_class(self, class: Int, was: Pool) -> Bool {
@@ -421,61 +389,4 @@ pub proof fn reclaimable_is_never_negative(pool: Pool) {
   prove every class, layout in pool.classes.layouts {
     pool.surplus(layout) == pool.rankings[class].surplus() and pool.surplus(layout) >= 0
   }
-}
-
-// Releasing a spare group of one class leaves the others with as many to spare.
-pub proof fn one_spare_group_fewer(before: Pool, after: Pool, class: Size) {
-  spec layouts = before.classes.layouts
-
-  require class < before.rankings.size and after.only_changed_class(class, before)
-  require after.rankings[class].surplus() == before.rankings[class].surplus() - 1
-
-  claim after.reclaimable() == before.reclaimable() - layouts[class].pages
-
-  prove every other, layout in layouts {
-    before.surplus(layout) == before.rankings[other].surplus()
-      and after.surplus(layout) == after.rankings[other].surplus()
-  }
-
-  sum_differs_at(
-    layouts,
-    class,
-    layout => before.surplus(layout) * layout.pages,
-    layout => after.surplus(layout) * layout.pages,
-  )
-}
-
-// The rankings are sorted, so cutting their ends off drops the sparsest groups.
-pub proof fn prefixes_keep_the_fullest(before: Pool, after: Pool) {
-  require identical(after.classes, before.classes)
-  require every class, ranking in after.rankings {
-    ranking.order.is_prefix_of(before.rankings[class].order)
-  }
-
-  claim after.kept_the_fullest(before)
-}
-
-// A class with no room has no group to spare, so a compaction passes it by.
-pub proof fn full_classes_stay_full(before: Pool, after: Pool) {
-  require identical(after.classes, before.classes)
-  require every class, ranking in before.rankings {
-    ranking.surplus() > 0 or identical(after.rankings[class], ranking)
-  }
-
-  claim after.has_no_new_room(before)
-
-  prove every class, layout in before.classes.layouts {
-    before.has_room(layout) or not after.has_room(layout)
-  } by {
-    room_is_ranked(before, class)
-  }
-}
-
-proof fn room_is_ranked(pool: Pool, class: Size) {
-  require class < pool.rankings.size
-
-  spec ranking = pool.rankings[class]
-
-  claim pool.has_room(pool.classes.layouts[class]) == (ranking.next_to_fill() is not none)
-  claim ranking.next_to_fill() is not none or ranking.surplus() == 0
 }
