@@ -10,9 +10,12 @@ stet build bench/main.stet -o "$work/bench"
 "$work/bench" 262144 > "$work/output"
 cat "$work/output"
 
-# The three figures are from after filling, after removing half, and after compacting.
-set -- $(sed -n 's/.* pages, \([0-9]*\)\.[0-9]% full/\1/p' "$work/output")
-test $# -eq 3
-test "$1" -ge 97
-test "$2" -le 60
-test "$3" -ge 97
+# Prints how full the pages were at a stage, as a whole percentage. If the benchmark has no such
+# stage it prints nothing, which fails the comparison.
+percent_full() {
+  sed -n "s/^  $1: .* pages, \([0-9]*\)\.[0-9]% full\$/\1/p" "$work/output"
+}
+
+test "$(percent_full 'after filling')" -ge 97
+test "$(percent_full 'after removing half')" -le 60
+test "$(percent_full 'after compacting')" -ge 97
