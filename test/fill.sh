@@ -24,8 +24,7 @@ done
 "$work/fill" $limits > "$work/measured"
 cat "$work/measured"
 
-# The advice is in rows such as "| 128 to 767 | `Store.new(2)` |". Without any, a reader would keep
-# the default of 8.
+# The advice is in rows such as "| 128 to 767 | `Store.new(2)` |".
 awk -F '|' '
   function number(text) { gsub(/,|Store\.new\(|`/, "", text); return text + 0 }
 
@@ -40,8 +39,14 @@ awk -F '|' '
 
   FNR > 2 {
     limit = number($2)
-    advised = 8
+    advised = 0
     for (row = 1; row <= rows; row++) if (limit >= from[row]) advised = choice[row]
+    if (!advised) {
+      print "README.md has no advice for " limit " pages"
+      failed = 1
+      next
+    }
+
     for (other = 1; other <= 8; other++) {
       if (number($(other + 2)) > number($(advised + 2)) + 3) {
         print "At " limit " pages, the advised " advised " fills" $(advised + 2) "and " other " fills" $(other + 2)
