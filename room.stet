@@ -50,9 +50,11 @@ pub inline fn excess_for_put(pool: Pool, size: ByteCount, has_handle: Bool) -> S
 // Returns how many pages the pool holds beyond a limit. It fails if a whole compaction wouldn't
 // release that many.
 pub fn excess_over(pool: Pool, limit: PageCount) -> Size fails LimitTooLow {
-  excess = pool.pages - limit
-  if excess <= 0 { return 0 }
-  short = excess - pool.reclaimable_pages()
-  if short > 0 { fail LimitTooLow { short } }
+  excess = max(pool.pages - limit, 0)
+  if excess > 0 {
+    short = excess - pool.reclaimable_pages()
+    if short > 0 { fail LimitTooLow { short } }
+  }
+
   excess
 }
