@@ -63,6 +63,7 @@ pub fn compact_in_part(edit pool: Pool, edit handles: HandleTable, wanted: Int) 
 
   var released: Size = 0
   while released < wanted {
+    // Every blob is readable between one group and the next, so it can stop after any of them.
     invariant keeps_blobs(pool, handles, was, old handles)
     invariant released == was.pages - pool.pages and released < max(wanted + group_pages_ceiling, 1)
 
