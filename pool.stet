@@ -122,6 +122,9 @@ pub fn Pool.store(edit self, blob: [u8], owner: u32) -> Place {
 
   class = @classes.class_for(blob.size)
   id = @rankings[class].fullest_with_room() else { @add_group(class) }
+
+  // This is quicker to prove here, before the slot is taken.
+  prove was.none_with_room_is_fuller(id, layout)
   place = @occupy(class, id, owner)
   :held(group) = edit @groups[Int(id)] else never
   group.write(place.slot, blob)
